@@ -1,0 +1,17 @@
+// A short way for tests to write pans, as in "2 apple + pear + 5".
+import ./pans { Pan, Thing }
+
+pub fn pan(text: Str) -> Pan {
+  var counts = [0; pans.kind_count]
+  for term in text.split_text(" + ") {
+    (count, name) = match term.cut(' ') {
+      (number, some(name)) => (number, name)
+      (word, none) => if word.to_int() is none { ("1", word) } else { (word, "unit") }
+    }
+
+    thing = Thing.from_name(name) else panic("no such thing")
+    counts[Int(thing)] += count.to_int() else panic("not a count")
+  }
+
+  Pan.of(counts) else panic("too much for a pan")
+}

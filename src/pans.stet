@@ -1,0 +1,136 @@
+// What a pan can hold, and the arithmetic of pans. Nothing here makes a negative or a fractional
+// count: an operation that would need one returns none.
+import arrays
+
+// The fruit is listed from light to heavy. A pan's units are drawn as one numbered weight.
+pub table Thing | plural: Str {
+  strawberry    | "strawberries"
+  lemon         | "lemons"
+  banana        | "bananas"
+  apple         | "apples"
+  pear          | "pears"
+  pineapple     | "pineapples"
+  watermelon    | "watermelons"
+  unit          | "units"
+}
+
+pub const kind_count = 8
+pub const all_fruit: List<Thing> = Thing.all.filter(thing => thing != :unit)
+
+// These are as much as a picture of a pan has room for.
+pub const max_pieces = 12
+pub const max_units = 99
+
+// One number for each Thing, in the table's order.
+pub type Counts = [Int; kind_count]
+pub type Weights = [Int; kind_count]
+
+pub type Pan { pub readonly counts: [u8; kind_count] }
+
+// What a pan weighs, if each thing weighs what `weights` says.
+pub spec fn total(pan: Pan, weights: Weights) -> Int {
+  pan.counts[0] * weights[0]
+    + pan.counts[1] * weights[1]
+    + pan.counts[2] * weights[2]
+    + pan.counts[3] * weights[3]
+    + pan.counts[4] * weights[4]
+    + pan.counts[5] * weights[5]
+    + pan.counts[6] * weights[6]
+    + pan.counts[7] * weights[7]
+}
+
+pub fn Pan.empty() -> Pan { Pan { counts: [0; kind_count] } }
+
+// Returns none if a count is negative, or the pan would be too full to draw.
+pub fn Pan.of(counts: Counts) -> Pan? {
+  claim if result is some(pan) {
+    every kind in 0..kind_count { pan.counts[kind] == counts[kind] }
+  }
+
+  var pan = Pan.empty()
+  for kind in 0..kind_count { pan.counts[kind] = try u8.of(counts[kind]) }
+  if pan.piece_count() > max_pieces or pan.count(:unit) > max_units { return none }
+  pan
+}
+
+pub fn Pan.holding(thing: Thing, count: Int) -> Pan? {
+  var counts = [0; kind_count]
+  counts[Int(thing)] = count
+  Pan.of(counts)
+}
+
+pub fn Pan.count(self, thing: Thing) -> Int { @counts[Int(thing)] }
+
+pub fn Pan.is_empty(self) -> Bool { self == Pan.empty() }
+
+pub fn Pan.things(self) -> List<Thing> { Thing.all.filter(thing => @count(thing) > 0) }
+
+// Counts the objects in the pan's picture, where all of its units are one weight.
+pub fn Pan.piece_count(self) -> Int {
+  @counts.sum(count => Int(count)) - @count(:unit) + min(@count(:unit), 1)
+}
+
+pub fn Pan.weight(self, weights: Weights) -> Int {
+  claim result == total(self, weights)
+
+  var sum = 0
+  for kind in 0..kind_count { sum += @counts[kind] * weights[kind] }
+  sum
+}
+
+// Returns how many of `thing` the pan holds, if it holds nothing else.
+pub fn Pan.count_if_only(self, thing: Thing) -> Int? {
+  claim if result is some(count) {
+    every weights: Weights { total(self, weights) == count * weights[Int(thing)] }
+  }
+
+  for kind in 0..kind_count {
+    if kind != Int(thing) and @counts[kind] > 0 { return none }
+  }
+
+  @count(thing)
+}
+
+pub fn Pan.in_common_with(self, other: Pan) -> Pan {
+  Pan { counts: arrays.filled_by(kind => min(@counts[kind], other.counts[kind])) }
+}
+
+pub fn Pan.plus(self, more: Pan) -> Pan? {
+  claim if result is some(pan) {
+    every weights: Weights {
+      total(pan, weights) == total(self, weights) + total(more, weights)
+    }
+  }
+
+  Pan.of(arrays.filled_by(kind => Int(@counts[kind]) + more.counts[kind]))
+}
+
+pub fn Pan.minus(self, part: Pan) -> Pan? {
+  claim if result is some(pan) {
+    every weights: Weights {
+      total(pan, weights) == total(self, weights) - total(part, weights)
+    }
+  }
+
+  Pan.of(arrays.filled_by(kind => Int(@counts[kind]) - part.counts[kind]))
+}
+
+pub fn Pan.times(self, copies: Int) -> Pan? {
+  claim if result is some(pan) {
+    every weights: Weights { total(pan, weights) == copies * total(self, weights) }
+  }
+
+  Pan.of(arrays.filled_by(kind => @counts[kind] * copies))
+}
+
+// Returns one of the equal groups, or none if something would have to be cut.
+pub fn Pan.shared_into(self, groups: Int) -> Pan? {
+  require groups >= 1
+
+  claim if result is some(group) {
+    every weights: Weights { groups * total(group, weights) == total(self, weights) }
+  }
+
+  group = try Pan.of(arrays.filled_by(kind => @counts[kind] / groups))
+  if group.times(groups) == self { group } else { none }
+}
