@@ -1,4 +1,5 @@
-// A short way for tests to write pans, as in "2 apple + pear + 5".
+// A short way for tests to write pans and scales, as in "2 apple + pear = 15".
+import ./boards { Board, Scale }
 import ./pans { Pan, Thing }
 
 pub fn pan(text: Str) -> Pan {
@@ -14,4 +15,14 @@ pub fn pan(text: Str) -> Pan {
   }
 
   Pan.of(counts) else panic("too much for a pan")
+}
+
+pub fn scale(text: Str) -> Scale {
+  (left, some(right)) = text.cut_text(" = ") else panic("a scale needs two pans")
+  Scale { left: pan(left), right: pan(right) }
+}
+
+// The scales are separated by commas.
+pub fn board(scales: Str, asked: Str, measure: Thing = :unit) -> Board {
+  Board { scales: scales.split_text(", ").map(text => scale(text)), asked: pan(asked), measure }
 }
