@@ -91,6 +91,18 @@ pub fn Pan.count_if_only(self, thing: Thing) -> Int? {
   @count(thing)
 }
 
+// Returns how many times `group` could be taken out of the pan, or 0 for an empty group.
+pub fn Pan.copies_of(self, group: Pan) -> Int {
+  var fewest: Int? = none
+  for kind, count in group.counts {
+    if count == 0 { continue }
+    copies = Int(@counts[kind] / count)
+    fewest = min(copies, fewest else copies)
+  }
+
+  fewest else 0
+}
+
 pub fn Pan.in_common_with(self, other: Pan) -> Pan {
   Pan { counts: arrays.filled_by(kind => min(@counts[kind], other.counts[kind])) }
 }

@@ -35,3 +35,8 @@ test "a pan of one kind can be counted" {
   expect pan("3 apple").count_if_only(:apple) == 3
   expect pan("3 apple + 1").count_if_only(:apple) is none
 }
+
+test "how often a group fits in a pan" {
+  expect pan("5 apple + 3 pear + 9").copies_of(pan("2 apple + pear")) == 2
+  expect pan("5 apple").copies_of(pan("apple + 1")) == 0
+}

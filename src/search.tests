@@ -1,0 +1,61 @@
+import ./notation { board, pan }
+import ./pans { Pan }
+
+fn shortest(start: Board) -> List<Step>? { explain(start, 8, 20_000) }
+
+test "an answer that's in plain sight takes no steps" {
+  expect shortest(board("pear = 6", "pear"))?.size == 0
+}
+
+test "removes and then shares" {
+  steps: List<Step> = [:remove(0, pan("apple + 2")), :share(0, 2)]
+  expect shortest(board("3 apple + 2 = apple + 12", "apple")) == steps
+}
+
+test "swaps every copy of a group in one step" {
+  swap = Swap { source: 0, side: :left, place: :pan(1, :left), times: 2 }
+  steps: List<Step> = [:swap(swap), :share(1, 5)]
+  expect shortest(board("pear = 2 lemon, 2 pear + lemon = 15", "lemon")) == steps
+}
+
+test "finds nothing if the scales leave the answer open" {
+  expect shortest(board("apple + pear = 12", "pear")) is none
+}
+
+test "gives up at either limit" {
+  start = board("3 apple + 2 = apple + 12", "apple")
+  expect explain(start, 1, 20_000) is none
+  expect explain(start, 8, 2) is none
+}
+
+// Tries every sequence of steps, and remembers nothing.
+fn can_be_solved(start: Board, step_count: Int) -> Bool {
+  if start.answer() is not none { return true }
+  if step_count == 0 { return false }
+
+  var steps = List<Step>()
+  for index, scale in start.scales {
+    steps.push(:remove(index, scale.left.in_common_with(scale.right)))
+    for number in 1..=12 {
+      steps.push(:share(index, number))
+      for side in Side.all {
+        steps.push(:swap(Swap { source: index, side, place: :question, times: number }))
+        for place in [Place.pan(1 - index, :left), Place.pan(1 - index, :right)] {
+          steps.push(:swap(Swap { source: index, side, place, times: number }))
+        }
+      }
+    }
+  }
+
+  steps.any(step => start.after(step) is some(next) and can_be_solved(next, step_count - 1))
+}
+
+type Few = Int where 1 <= it <= 3
+
+test "is as short as trying everything" (a: Few, b: Few, c: Few, d: Few) {
+  first = "{a} pear + {b} lemon = {7 * a + 3 * b}"
+  second = "{c} pear + {3 * d} = {d} lemon + {7 * c}"
+  start = board("{first}, {second}", "pear")
+  fewest = [1, 2, 3, 4].first_where(count => can_be_solved(start, count))
+  expect explain(start, 4, 1_000_000)?.size == fewest
+}
