@@ -46,6 +46,32 @@ pub fn Board.pan(self, place: Place) -> Pan {
   }
 }
 
+// Lists the kinds of fruit that are on the scales or in the question.
+pub fn Board.fruit(self) -> List<Thing> {
+  pans.all_fruit.filter(fruit => {
+    is_on_a_scale = @scales.any(scale => scale.left.count(fruit) + scale.right.count(fruit) > 0)
+    is_on_a_scale or @asked.count(fruit) > 0 or fruit == @measure
+  })
+}
+
+pub fn Board.is_level(self, weights: Weights, ignored: Size? = none) -> Bool {
+  claim result == fits(self, weights, ignored)
+
+  for index, scale in @scales {
+    if index != ignored and scale.left.weight(weights) != scale.right.weight(weights) {
+      return false
+    }
+  }
+
+  true
+}
+
+pub fn Board.has_answer(self, weights: Weights, count: Int) -> Bool {
+  claim result == is_answer(self, weights, count)
+
+  @asked.weight(weights) == count * weights[Int(@measure)]
+}
+
 // Returns the scale that the step changes, or none if it changes the question's pan.
 pub fn Step.target(self) -> Size? {
   match self {

@@ -39,6 +39,17 @@ pub spec fn total(pan: Pan, weights: Weights) -> Int {
     + pan.counts[7] * weights[7]
 }
 
+// Every fruit weighs a whole number of units, and at least one.
+pub spec fn is_whole(weights: Weights) -> Bool {
+  weights[Int(Thing.unit)] == 1 and every weight in weights { weight >= 1 }
+}
+
+pub fn are_whole(weights: Weights) -> Bool {
+  claim result == is_whole(weights)
+
+  weights[Int(Thing.unit)] == 1 and weights.all(weight => weight >= 1)
+}
+
 pub fn Pan.empty() -> Pan { Pan { counts: [0; kind_count] } }
 
 // Returns none if a count is negative, or the pan would be too full to draw.
