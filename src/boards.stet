@@ -137,7 +137,7 @@ pub fn Board.after(self, step: Step) -> Board? {
       }
   }
 
-  var next = self
+  var next = copy self
   match step {
     :remove(index, things) => next.scales[index] = try @scales[index].without(things)
     :share(index, groups) => next.scales[index] = try @scales[index].shared_into(groups)

@@ -65,6 +65,10 @@ pub fn Pan.of(counts: Counts) -> Pan? {
 }
 
 pub fn Pan.holding(thing: Thing, count: Int) -> Pan? {
+  claim if result is some(pan) {
+    every weights: Weights { total(pan, weights) == count * weights[Int(thing)] }
+  }
+
   var counts = [0; kind_count]
   counts[Int(thing)] = count
   Pan.of(counts)

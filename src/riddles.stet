@@ -1,0 +1,76 @@
+// A finished riddle. Whatever proposes one, it has to pass through `Riddle.of`, so everything
+// that's printed or drawn keeps the rules below.
+import ./boards { Answer, Board, Scale, Step, balances, fits, is_answer }
+import ./pans { Pan, Weights, is_whole, total }
+import ./rivals { find_rival, is_rival }
+
+pub type Grade = easy | medium | hard
+
+pub table grade_for(step_count: Int) -> Grade {
+  0..=3 => :easy
+  4..=5 => :medium
+  else  => :hard
+}
+
+pub type Riddle {
+  pub readonly weights: Weights,
+  pub readonly start: Board,
+  pub readonly steps: List<Step>,
+  pub readonly boards: List<Board>,  // The start, and then the board after each step.
+  pub readonly answer: Answer,
+  pub readonly solved: Scale,  // The question's scale, with its empty pan filled.
+  rivals: List<Weights>,
+}
+  // Every scale that's drawn level has equal totals.
+  claim is_whole(@weights) and fits(@start, @weights, none) and balances(@solved, @weights)
+  claim every board in @boards { fits(board, @weights, none) }
+
+  // Any weights that fit the scales give the same answer.
+  claim every weights: Weights {
+    if fits(@start, weights, none) { is_answer(@start, weights, @answer.count) }
+  }
+
+  // Without any one scale, some other answer would fit.
+  claim @rivals.size == @start.scales.size
+  claim every index, rival in @rivals { is_rival(@start, @answer.count, index, rival) }
+
+  // The key goes from the riddle to its answer by the three kinds of step, and nothing else.
+  claim @boards.size == @steps.size + 1 and @boards[0] == @start
+  claim every index, step in @steps { @boards[index].after(step) == @boards[index + 1] }
+  claim @boards[@steps.size].answer() == @answer
+
+pub type Flaw = bad_weights | not_level | impossible_step | no_answer | spare_scale
+
+pub fn Riddle.of(weights: Weights, start: Board, steps: [Step]) -> Riddle {
+  if not pans.are_whole(weights) { fail Flaw.bad_weights }
+  if not start.is_level(weights) { fail Flaw.not_level }
+
+  var boards: List<Board> = [start], board = start
+  for done, step in steps {
+    invariant boards.size == done + 1 and boards[0] == start and boards[done] == board
+    invariant every index in 0..done { boards[index].after(steps[index]) == boards[index + 1] }
+    invariant every earlier in boards { fits(earlier, weights, none) }
+    invariant board.measure == start.measure
+    invariant every other: Weights {
+      if fits(start, other, none) {
+        fits(board, other, none) and total(board.asked, other) == total(start.asked, other)
+      }
+    }
+
+    board = board.after(step) else fail Flaw.impossible_step
+    boards.push(board)
+  }
+
+  answer = board.answer() else fail Flaw.no_answer
+  filling = Pan.holding(start.measure, answer.count) else panic("the answer was read off a pan")
+
+  var rivals = List<Weights>()
+  for index in 0..start.scales.size {
+    rivals.push(find_rival(start, answer.count, index) else fail Flaw.spare_scale)
+  }
+
+  solved = Scale { left: start.asked, right: filling }
+  Riddle { weights, start, steps, boards, answer, solved, rivals }
+}
+
+pub fn Riddle.grade(self) -> Grade { grade_for(@steps.size) }
