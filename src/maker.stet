@@ -1,0 +1,99 @@
+// Deals scales at random until they make a riddle of the grade that's wanted.
+import random { Rng }
+import ./boards { Board, Scale }
+import ./pans { Pan, Thing, Weights, kind_count }
+import ./riddles { Grade, Riddle, grade_for }
+import ./rivals
+import ./search
+
+// What the teacher asks for. The same order always gives the same riddle.
+pub data Order { seed: Int, grade: Grade }
+
+// What to deal for a grade. Only the step count decides whether a deal has that grade.
+data Recipe { unknowns: Size, heaviest: Int, most_alike: Int, min_scales: Int, max_steps: Int }
+
+table recipe_for(grade: Grade) -> Recipe {
+  :easy   => Recipe { unknowns: 2, heaviest: 7, most_alike: 3, min_scales: 2, max_steps: 3 }
+  :medium => Recipe { unknowns: 3, heaviest: 10, most_alike: 3, min_scales: 2, max_steps: 5 }
+  :hard   => Recipe { unknowns: 4, heaviest: 12, most_alike: 3, min_scales: 3, max_steps: 7 }
+}
+
+// A single step is hardly a riddle.
+const min_steps = 2
+
+// It's quicker to deal again than to search further than this.
+const max_boards = 20_000
+
+// Gives `fruit` different weights, in their natural order, so that no lemon outweighs a pineapple.
+fn deal_weights(edit rng: Rng, fruit: [Thing], heaviest: Int) -> Weights {
+  chosen = rng.sample(List.filled_by(heaviest - 1, index => index + 2), fruit.size).sorted()
+  var weights = [1; kind_count]
+  for rank, kind in fruit.sorted_by(kind => Int(kind)) { weights[Int(kind)] = chosen[rank] }
+  weights
+}
+
+fn deal_pan(edit rng: Rng, fruit: [Thing], kinds: Size, most_alike: Int) -> Pan {
+  var counts = [0; kind_count]
+  for kind in rng.sample(fruit, kinds) {
+    counts[Int(kind)] = min(rng.between(1, most_alike), rng.between(1, most_alike + 1))
+  }
+
+  Pan.of(counts) else panic("a few fruit fit on a pan")
+}
+
+// Makes up the difference between two pans with the measure, which weighs 1.
+fn leveled(left: Pan, right: Pan, weights: Weights, measure: Thing) -> Scale? {
+  difference = left.weight(weights) - right.weight(weights)
+  Scale {
+    left: try left.plus(try Pan.holding(measure, max(-difference, 0))),
+    right: try right.plus(try Pan.holding(measure, max(difference, 0))),
+  }
+}
+
+fn deal_scale(edit rng: Rng, fruit: [Thing], weights: Weights, recipe: Recipe) -> Scale {
+  loop {
+    left = deal_pan(edit rng, fruit, rng.between(1, 2), recipe.most_alike)
+    right = deal_pan(edit rng, fruit, rng.between(0, 2), recipe.most_alike)
+
+    // Left to chance, most scales would have fruit to remove, and few would have fruit alone.
+    if not left.in_common_with(right).is_empty() and rng.chance(0.7) { continue }
+    if left.weight(weights) != right.weight(weights) and rng.chance(0.75) { continue }
+    if left == right { continue }
+    return leveled(left, right, weights, :unit) else continue
+  }
+}
+
+// Returns none if this deal doesn't suit the order.
+fn deal(edit rng: Rng, order: Order) -> Riddle? {
+  claim if result is some(riddle) { riddle.grade() == order.grade }
+
+  recipe = recipe_for(order.grade)
+  fruit = rng.sample(pans.all_fruit, recipe.unknowns)
+  weights = deal_weights(edit rng, fruit, recipe.heaviest)
+  asked =
+    deal_pan(edit rng, fruit, if order.grade != :easy and rng.chance(0.25) { 2 } else { 1 }, 1)
+  answer = asked.weight(weights)
+
+  var dealt = Board { scales: [], asked, measure: :unit }
+  for _ in fruit {
+    dealt.scales.push(deal_scale(edit rng, fruit, weights, recipe))
+  }
+
+  if rivals.find_rival(dealt, answer, none) is not none { return none }
+
+  start = rivals.without_spare_scales(dealt, answer)
+  if start.scales.size < recipe.min_scales { return none }
+
+  steps = try search.explain(start, recipe.max_steps, max_boards)
+  if steps.size < min_steps or grade_for(steps.size) != order.grade { return none }
+  Riddle.of(weights, start, steps) catch flaw { panic("a deal broke a rule: {flaw}") }
+}
+
+pub fn make(order: Order) -> Riddle {
+  claim result.grade() == order.grade
+
+  var rng = random.new(order.seed)
+  loop {
+    if deal(edit rng, order) is some(riddle) { return riddle }
+  }
+}

@@ -1,0 +1,29 @@
+table step_range(grade: Grade) -> (Int, Int) {
+  :easy   => (2, 3)
+  :medium => (4, 5)
+  :hard   => (6, 7)
+}
+
+test "each grade has several scales, and its own number of steps" {
+  grade = each(Grade.all)
+  riddle = make(Order { seed: each(0..10), grade })
+  (fewest, most) = step_range(grade)
+  expect fewest <= riddle.steps.size <= most
+  expect 2 <= riddle.start.scales.size <= 4
+}
+
+test "any seed gives a riddle, and always the same one" (seed: Int) {
+  order = Order { seed, grade: :easy }
+  expect make(order) == make(order)
+}
+
+test "different seeds give different riddles" {
+  starts = List.filled_by(30, seed => make(Order { seed, grade: :easy }).start)
+  expect Set.of(starts).size == 30
+}
+
+test "a fruit that's larger in real life is heavier" {
+  riddle = make(Order { seed: each(0..10), grade: :medium })
+  weights = riddle.start.fruit().map(fruit => riddle.weights[Int(fruit)])
+  expect weights.is_sorted() and Set.of(weights).size == weights.size
+}
