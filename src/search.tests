@@ -1,5 +1,4 @@
 import ./notation { board, pan }
-import ./pans { Pan }
 
 fn shortest(start: Board) -> List<Step>? { explain(start, 8, 20_000) }
 

@@ -1,0 +1,83 @@
+// A riddle and its key in plain English, for the terminal and for the pictures' captions.
+import ./boards { Board, Place, Step }
+import ./pans { Pan, Thing }
+import ./riddles { Riddle }
+
+pub fn letter(scale: Size) -> Text { "{Char(u8(Int('A') + scale))}" }
+
+fn amount(thing: Thing, count: Int) -> Text {
+  if thing is :unit { "a weight of {count}" } else { count.with_noun(thing.name, thing.plural) }
+}
+
+pub fn contents(pan: Pan) -> Text {
+  var parts = pan.things().map(thing => amount(thing, pan.count(thing)))
+  last = parts.pop() else return "nothing"
+  if parts.is_empty() { last } else { "{parts.join(", ")} and {last}" }
+}
+
+pub fn balance(left: Pan, right: Pan) -> Text {
+  verb = if left.piece_count() == 1 { "balances" } else { "balance" }
+  "{contents(left)} {verb} {contents(right)}"
+}
+
+pub fn question(board: Board) -> Text { "What weight balances {contents(board.asked)}?" }
+
+pub fn answer(riddle: Riddle) -> Text { "{balance(riddle.solved.left, riddle.solved.right)}." }
+
+fn place_name(place: Place) -> Text {
+  match place {
+    :question => "the question's pan"
+    :pan(index, side) => "the {side.name} pan of scale {letter(index)}"
+  }
+}
+
+// What to do, and why it's allowed.
+pub data Caption { action: Text, reason: Text }
+
+pub fn caption(before: Board, step: Step) -> Caption {
+  match step {
+    :remove(index, things) => Caption {
+      action: "Remove {contents(things)} from both pans of scale {letter(index)}.",
+      reason: "Both pans lose the same, so they still balance.",
+    }
+    :share(index, groups) => Caption {
+      action: "Share each pan of scale {letter(index)} into {groups} equal groups, and keep one.",
+      reason: "One group on the left balances one group on the right.",
+    }
+    :swap(swap) => {
+      source = before.scales[swap.source]
+      given = source.pan(swap.side)
+      gained = source.pan(swap.side.other())
+      all_given = given.times(swap.times) else panic("it all came out of one pan")
+      all_gained = gained.times(swap.times) else panic("it all went into one pan")
+      Caption {
+        action: "On {place_name(swap.place)}, swap {contents(all_given)} for {contents(all_gained)}.",
+        reason: "Scale {letter(swap.source)} shows that {balance(given, gained)}.",
+      }
+    }
+  }
+}
+
+pub fn grading(riddle: Riddle) -> Text {
+  "{riddle.grade().name}, {riddle.steps.size.with_noun("step", "steps")}"
+}
+
+pub fn hidden_weights(riddle: Riddle) -> Text {
+  weights = riddle.start.fruit().map(fruit => "{fruit.name} {riddle.weights[Int(fruit)]}")
+  "Hidden weights: {weights.join(", ")}."
+}
+
+pub fn transcript(riddle: Riddle) -> Text {
+  var text = ""
+  for index, scale in riddle.start.scales {
+    text.add("Scale {letter(index)}: {balance(scale.left, scale.right)}.\n")
+  }
+
+  text.add("{question(riddle.start)}\n\nKey ({grading(riddle)})\n")
+  for index, step in riddle.steps {
+    said = caption(riddle.boards[index], step)
+    text.add("{index + 1}. {said.action}\n   {said.reason}\n")
+  }
+
+  text + "Answer: {answer(riddle)}\n{hidden_weights(riddle)}\n"
+}

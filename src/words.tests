@@ -1,0 +1,33 @@
+import ./boards { Swap }
+import ./notation { board, pan }
+
+expect contents(pan("strawberry")) == "1 strawberry"
+expect contents(pan("2 strawberry + pear + 5")) == "2 strawberries, 1 pear and a weight of 5"
+
+test "a riddle with each kind of step" {
+  start = board("pear = 2 lemon, 2 pear + lemon + 1 = 16", "lemon")
+  swap = Swap { source: 0, side: :left, place: :pan(1, :left), times: 2 }
+  steps: List<Step> = [:remove(1, pan("1")), :swap(swap), :share(1, 5)]
+  expect transcript(Riddle.of([1, 3, 1, 1, 6, 1, 1, 1], start, steps)) == """
+    Scale A: 1 pear balances 2 lemons.
+    Scale B: 1 lemon, 2 pears and a weight of 1 balance a weight of 16.
+    What weight balances 1 lemon?
+
+    Key (easy, 3 steps)
+    1. Remove a weight of 1 from both pans of scale B.
+       Both pans lose the same, so they still balance.
+    2. On the left pan of scale B, swap 2 pears for 4 lemons.
+       Scale A shows that 1 pear balances 2 lemons.
+    3. Share each pan of scale B into 5 equal groups, and keep one.
+       One group on the left balances one group on the right.
+    Answer: 1 lemon balances a weight of 3.
+    Hidden weights: lemon 3, pear 6.
+
+    """
+}
+
+test "a swap in the question's pan" {
+  swap = Swap { source: 0, side: :right, place: :question, times: 1 }
+  expect caption(board("2 lemon = pear", "pear"), :swap(swap)).action
+    == "On the question's pan, swap 1 pear for 2 lemons."
+}
