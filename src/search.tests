@@ -27,7 +27,33 @@ test "gives up at either limit" {
   expect explain(start, 8, 2) is none
 }
 
-// Tries every sequence of steps, and remembers nothing.
+test "removes what it can first, though a trick would save a step" {
+  start = board("2 pear = strawberry + pear + 1, pear = 3", "strawberry")
+  steps = shortest(start) else panic("no explanation")
+  swap = Swap { source: 1, side: :left, place: :pan(0, :left), times: 1 }
+  expect steps == [Step.remove(0, pan("pear")), Step.swap(swap), Step.remove(0, pan("1"))]
+}
+
+test "never swaps a weight for fruit, though that would save a step" {
+  start = board("2 strawberry + pear = 11, strawberry + pear = 8", "pear")
+  expect shortest(start)?.size == 4
+}
+
+fn is_natural(before: Board, step: Step) -> Bool {
+  if step is :remove(_, _) { return true }
+  if step is :swap(swap) and before.scales[swap.source].pan(swap.side).count(:unit) > 0 {
+    return false
+  }
+
+  for index, scale in before.scales {
+    has_twins = scale.left.things().any(thing => scale.right.count(thing) > 0)
+    if has_twins and step.involves(index) { return false }
+  }
+
+  true
+}
+
+// Tries every sequence of natural steps, and remembers nothing.
 fn can_be_solved(start: Board, step_count: Int) -> Bool {
   if start.answer() is not none { return true }
   if step_count == 0 { return false }
@@ -46,12 +72,13 @@ fn can_be_solved(start: Board, step_count: Int) -> Bool {
     }
   }
 
+  steps.retain(step => is_natural(start, step))
   steps.any(step => start.after(step) is some(next) and can_be_solved(next, step_count - 1))
 }
 
 type Few = Int where 1 <= it <= 3
 
-test "is as short as trying everything" (a: Few, b: Few, c: Few, d: Few) {
+test "is as short as trying every natural step" (a: Few, b: Few, c: Few, d: Few) {
   first = "{a} pear + {b} lemon = {7 * a + 3 * b}"
   second = "{c} pear + {3 * d} = {d} lemon + {7 * c}"
   start = board("{first}, {second}", "pear")
