@@ -1,6 +1,7 @@
 import cli
 import io
 import ./maker { Order }
+import ./pages
 import ./riddles { Grade }
 import ./words
 
@@ -8,20 +9,29 @@ import ./words
 data Options {
   grade: Grade = :easy,  // easy takes 2 or 3 steps, medium 4 or 5, and hard 6 or 7
   seed: Int?,            // which riddle to make, if not a random one
+  out: cli.File?,        // the folder to save the pictures in, if not this one
 }
 
-Options is cli.Cli { grade as "-g --grade", seed as "-s --seed N" }
+Options is cli.Cli {
+  grade as "-g --grade", seed as "-s --seed N", out as "-o --out FOLDER"
+}
 
 // A seed that's chosen for the teacher is short enough to copy from a printed page.
 const random_seed_count = 1_000_000
 
+fn run(order: Order, folder: Path) {
+  riddle = maker.make(order)
+  name = order.name()
+  riddle_file: Path = "{folder}/{name}-riddle.svg"
+  io.make_folders(folder)
+  io.save(riddle_file, pages.riddle_page(riddle, name))
+  io.write_stdout("Riddle {name}\n{words.transcript(riddle)}\nSaved {name}-riddle.svg\n")
+}
+
 fn main() -> u8 {
   options = cli.read<Options>("fruit-scales") catch e { return cli.report(e) }
   order = Order { seed: options.seed else Random.below(random_seed_count), grade: options.grade }
-  riddle = maker.make(order)
-  io.write_stdout("Riddle {order.seed}\n{words.transcript(riddle)}") catch e {
-    return io.report(1, "fruit-scales: {e}")
-  }
-
+  folder: Path = if options.out is some(out) { out.path() } else { "." }
+  run(order, folder) catch e { return io.report(1, "fruit-scales: {e}") }
   0
 }

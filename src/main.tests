@@ -1,5 +1,5 @@
 // These tests run the real main on a simulated machine.
-import server/scenarios { run_command }
+import server/scenarios { read_file, run_command, write_file }
 
 fn with_tool(scene: fn()) { scenarios.run(main, autostart: false, scene) }
 
@@ -13,7 +13,7 @@ test "prints a riddle of the grade that's asked for" with scenarios {
 test "a random riddle can be made again from its number" with scenarios {
   with_tool(() => {
     first = run_command("")
-    seed = first.stdout.words().get(1) else panic("no number was printed")
+    seed = first.stdout.lines()[0].strip_prefix("Riddle easy-") else panic("no number was printed")
     expect run_command("--seed {seed}") == first
   })
 }
@@ -24,5 +24,23 @@ test "a wrong option is refused" with scenarios {
       refusal = run_command(arguments)
       expect refusal.exit_code == 2 and refusal.stdout == ""
     }
+  })
+}
+
+test "saves the pictures here, or in a folder that it makes" with scenarios {
+  with_tool(() => {
+    expect run_command("--seed 7").exit_code == 0
+    expect run_command("--seed 7 --out class/monday").exit_code == 0
+    page = read_file("easy-7-riddle.svg") else panic("not saved")
+    expect page.starts_with("<svg ")
+    expect read_file("class/monday/easy-7-riddle.svg") == page
+  })
+}
+
+test "says so if it can't save" with scenarios {
+  with_tool(() => {
+    write_file("taken", "")
+    refusal = run_command("--out taken")
+    expect refusal.exit_code == 1 and refusal.stdout == "" and refusal.stderr.contains("taken")
   })
 }

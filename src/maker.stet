@@ -9,6 +9,9 @@ import ./search
 // What the teacher asks for. The same order always gives the same riddle.
 pub data Order { seed: Int, grade: Grade }
 
+// Tells the riddle from all others, on its pages and in its files' names.
+pub fn Order.name(self) -> Text { "{@grade.name}-{@seed}" }
+
 // What to deal for a grade. Only the step count decides whether a deal has that grade.
 data Recipe { unknowns: Size, heaviest: Int, most_alike: Int, min_scales: Int, max_steps: Int }
 

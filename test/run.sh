@@ -8,3 +8,6 @@ for grade in easy medium hard; do
 done
 
 "$PROGRAM" --help | grep -q usage
+
+"$PROGRAM" --seed 3 --out class/monday > out
+test -s class/monday/easy-3-riddle.svg

@@ -1,0 +1,40 @@
+// Reads the scales back out of a picture, as someone who counts what's drawn would.
+import ./pans { Pan, Thing }
+
+// `lean` is how much lower the left pan is than the right.
+pub data Seen { left: Pan, right: Pan, lean: Int }
+
+fn between(text: Str, open: Str, close: Str) -> Str {
+  (_, some(rest)) = text.cut_text(open) else panic("not in the picture")
+  rest.cut_text(close).0
+}
+
+fn number(text: Str) -> Int { text.to_int() else panic("not a number") }
+
+// Returns what's on the pan, and how far down the page it is.
+fn read_pan(markup: Str) -> (Pan, Int) {
+  var counts = [0; pans.kind_count]
+  for piece in markup.split_text("<use href='#")[1..] {
+    thing = Thing.from_name(piece.cut('\'').0) else panic("no such thing")
+    counts[Int(thing)] += if thing is :unit {
+      number(between(piece[piece.find('/') else 0..], "'>", "<"))
+    } else {
+      1
+    }
+  }
+
+  depth = between(between(markup, "translate(", "'"), " ", ")")
+  (Pan.of(counts) else panic("too much for a pan"), number(depth))
+}
+
+pub fn scales_in(svg: Str) -> List<Seen> {
+  svg.split_text("<g class='scale'>")[1..].map(markup => {
+    [_, first, second] = markup.cut_text("class='pivot'").0.split_text("<g class='pan'") else {
+      panic("a scale has two pans")
+    }
+
+    (left, left_depth) = read_pan(first)
+    (right, right_depth) = read_pan(second)
+    Seen { left, right, lean: left_depth - right_depth }
+  })
+}
