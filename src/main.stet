@@ -22,10 +22,16 @@ const random_seed_count = 1_000_000
 fn run(order: Order, folder: Path) {
   riddle = maker.make(order)
   name = order.name()
-  riddle_file: Path = "{folder}/{name}-riddle.svg"
+  riddle_file = "{name}-riddle.svg"
+  key_file = "{name}-key.svg"
+
+  // The key comes first, so that a run that's cut short leaves no riddle without one.
   io.make_folders(folder)
-  io.save(riddle_file, pages.riddle_page(riddle, name))
-  io.write_stdout("Riddle {name}\n{words.transcript(riddle)}\nSaved {name}-riddle.svg\n")
+  io.save("{folder}/{key_file}", pages.key_page(riddle, name))
+  io.save("{folder}/{riddle_file}", pages.riddle_page(riddle, name))
+  io.write_stdout(
+    "Riddle {name}\n{words.transcript(riddle)}\nSaved {riddle_file} and {key_file}.\n"
+  )
 }
 
 fn main() -> u8 {

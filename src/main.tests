@@ -31,9 +31,11 @@ test "saves the pictures here, or in a folder that it makes" with scenarios {
   with_tool(() => {
     expect run_command("--seed 7").exit_code == 0
     expect run_command("--seed 7 --out class/monday").exit_code == 0
-    page = read_file("easy-7-riddle.svg") else panic("not saved")
-    expect page.starts_with("<svg ")
-    expect read_file("class/monday/easy-7-riddle.svg") == page
+    for kind in ["riddle", "key"] {
+      page = read_file("easy-7-{kind}.svg") else panic("not saved")
+      expect page.starts_with("<svg ") and page.contains("Answer:") == (kind == "key")
+      expect read_file("class/monday/easy-7-{kind}.svg") == page
+    }
   })
 }
 

@@ -1,9 +1,11 @@
 // Lays out whole pages, as SVG files.
 import markup
-import ./boards { Board }
+import unicode/wrapping
+import ./boards { Board, Step }
 import ./drawing
+import ./pans { Pan }
 import ./riddles { Riddle }
-import ./words
+import ./words { Caption }
 
 const style: Html = embed "art/style.svg"
 const title = "Fruit on the Scales"
@@ -17,7 +19,13 @@ const card_top = 26
 const card_bottom = 16
 
 // How a card is colored. Each is a class in the style sheet.
-type Look = plain | question
+table Look | note: Str {
+  plain    | ""
+  question | ""
+  changed  | "changed"
+  source   | "used for the swap"
+  solved   | ""
+}
 
 // A scale in a frame.
 data Card { label: Text, look: Look, picture: Html }
@@ -27,6 +35,7 @@ fn placed(card: Card, x: Int, y: Int, height: Int) -> Html {
     <g transform='translate({x} {y})'>
     <rect class='card {card.look.name}' width='{card_width}' height='{height}' rx='16'/>
     <text class='heading' x='16' y='33'>{card.label}</text>
+    <text class='quiet end' x='{card_width - 16}' y='31'>{card.look.note}</text>
     <g transform='translate({card_width / 2} {height - card_bottom})'>{card.picture}</g>
     </g>
 
@@ -41,10 +50,11 @@ fn page_width(columns: Int) -> Int { 2 * margin + columns * (card_width + gap) -
 
 fn card_x(column: Int) -> Int { margin + column * (card_width + gap) }
 
-fn card_height(board: Board) -> Int {
-  loads = board.scales.flat_map(scale => [scale.left, scale.right])
-  card_top + drawing.scale_height(loads + [board.asked]) + card_bottom
+fn loads(board: Board) -> List<Pan> {
+  board.scales.flat_map(scale => [scale.left, scale.right]) + [board.asked]
 }
+
+fn card_height(shown: [Pan]) -> Int { card_top + drawing.scale_height(shown) + card_bottom }
 
 // The page has no size of its own, so it's fitted to the window or the paper.
 fn page(name: Str, width: Int, height: Int, body: [Html]) -> Text {
@@ -62,7 +72,7 @@ fn page(name: Str, width: Int, height: Int, body: [Html]) -> Text {
 pub fn riddle_page(riddle: Riddle, name: Str) -> Text {
   width = page_width(2)
   middle = width / 2
-  height = card_height(riddle.start) + gap
+  height = card_height(loads(riddle.start)) + gap
   var body: List<Html> = [
     line("title", margin, 80, title),
     line("end", width - margin - 270, 80, "Name"),
@@ -89,4 +99,80 @@ pub fn riddle_page(riddle: Riddle, name: Str) -> Text {
   body.push("<path class='blank' d='M{middle - 40} {y + 2}h170'/>\n")
   body.push(line("small", margin, y + 50, name))
   page(title, width, y + 50 + margin, body)
+}
+
+// The key's rows are drawn smaller if they have more cards than this.
+const key_columns = 3
+
+// How many letters surely fit across the key, in its boldest type.
+const caption_letters = 92.0
+
+// A page that's being filled from the top. `y` is where the next thing goes.
+type Key { body: List<Html> = [], y: Int }
+
+fn Key.add_caption(edit self, caption: Caption) {
+  @y += 16
+  for (class, text) in [("heading", caption.action), ("quiet", caption.reason)] {
+    for row in wrapping.at_spaces(text, caption_letters, word => F64(word.size)) {
+      @y += 30
+      @body.push(line(class, margin, @y, row))
+    }
+  }
+
+  @y += 14
+}
+
+fn Key.add_cards(edit self, cards: [Card], height: Int) {
+  var row = List<Html>()
+  for column, card in cards { row.push(placed(card, card_x(column) - margin, 0, height)) }
+
+  room = page_width(key_columns) - 2 * margin
+  width = max(page_width(cards.size) - 2 * margin, room)
+  zoom = F64(room) / F64(width)
+  @body.push("<g transform='translate({margin} {@y}) scale({zoom.to_fixed(4)})'>\n{row}</g>\n")
+  @y += height * room / width
+}
+
+// Draws every scale, and marks those that took part in the step that led here.
+fn Key.add_board(edit self, board: Board, step: Step?) {
+  var cards = List<Card>()
+  for index, scale in board.scales {
+    look: Look = match step {
+      some(taken) if taken.target() == index => :changed
+      some(taken) if taken.source() == index => :source
+      else => :plain
+    }
+
+    cards.push(Card { label: words.letter(index), look, picture: drawing.level_scale(scale) })
+  }
+
+  look: Look = if step is some(taken) and taken.target() is none { :changed } else { :question }
+  cards.push(Card { label: "Question", look, picture: drawing.question_scale(board.asked) })
+  @add_cards(cards, card_height(loads(board)))
+}
+
+// The teacher's page, which redraws the scales after each step.
+pub fn key_page(riddle: Riddle, name: Str) -> Text {
+  width = page_width(key_columns)
+  var key = Key { y: 90 }
+  key.body.push(line("title", margin, 80, "{title}: the key"))
+  key.body.push(line("end", width - margin, 80, "Riddle {name} ({words.grading(riddle)})"))
+
+  key.add_caption(Caption {
+    action: words.question(riddle.start),
+    reason: "We start with these scales.",
+  })
+
+  key.add_board(riddle.start, none)
+  for index, step in riddle.steps {
+    caption = words.caption(riddle.boards[index], step)
+    key.add_caption(Caption { ..caption, action: "{index + 1}. {caption.action}" })
+    key.add_board(riddle.boards[index + 1], step)
+  }
+
+  key.add_caption(words.conclusion(riddle))
+  solved = Card { label: "Question", look: :solved, picture: drawing.level_scale(riddle.solved) }
+  key.add_cards([solved], card_height([riddle.solved.left, riddle.solved.right]))
+  key.body.push(line("quiet end", width - margin, key.y, words.hidden_weights(riddle)))
+  page("{title}: the key", width, key.y + margin, key.body)
 }

@@ -1,5 +1,4 @@
 import ./maker { Order }
-import ./pans { Pan }
 import ./reading { Seen, scales_in }
 import ./riddles { Grade }
 
@@ -14,5 +13,15 @@ test "the pupil's page shows the scales and the question, and not the answer" {
   svg = riddle_page(riddle, "name")
   expect scales_in(svg) == expected(riddle.start)
   expect svg.contains(words.question(riddle.start))
-  expect not svg.contains(words.answer(riddle)) and not svg.contains("Hidden")
+  expect not svg.contains("Answer:") and not svg.contains("Hidden")
+}
+
+test "the key redraws every scale after each step, and ends with the question's scale level" {
+  riddle = maker.make(Order { seed: each(0..5), grade: each(Grade.all) })
+  svg = key_page(riddle, "name")
+  solved = Seen { left: riddle.start.asked, right: riddle.solved.right, lean: 0 }
+  expect scales_in(svg) == riddle.boards.flat_map(board => expected(board)) + [solved]
+  expect svg.count("'card changed'") == riddle.steps.size
+  expect svg.count("'card source'") == riddle.steps.count(step => step is :swap(_))
+  expect svg.contains(words.conclusion(riddle).action)
 }

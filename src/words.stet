@@ -22,8 +22,6 @@ pub fn balance(left: Pan, right: Pan) -> Text {
 
 pub fn question(board: Board) -> Text { "What weight balances {contents(board.asked)}?" }
 
-pub fn answer(riddle: Riddle) -> Text { "{balance(riddle.solved.left, riddle.solved.right)}." }
-
 fn place_name(place: Place) -> Text {
   match place {
     :question => "the question's pan"
@@ -58,6 +56,19 @@ pub fn caption(before: Board, step: Step) -> Caption {
   }
 }
 
+// Gives the answer, and says where it can be seen after the last step.
+pub fn conclusion(riddle: Riddle) -> Caption {
+  last = riddle.boards[riddle.steps.size]
+  swapped = "The question's pan now holds {contents(last.asked)}"
+  reason = match riddle.answer.scale {
+    none => "{swapped}, and its weight hasn't changed."
+    some(index) if last.asked == riddle.start.asked => "Scale {letter(index)} now shows this."
+    some(index) => "{swapped}, and scale {letter(index)} shows what balances that."
+  }
+
+  Caption { action: "Answer: {balance(riddle.solved.left, riddle.solved.right)}.", reason }
+}
+
 pub fn grading(riddle: Riddle) -> Text {
   "{riddle.grade().name}, {riddle.steps.size.with_noun("step", "steps")}"
 }
@@ -79,5 +90,6 @@ pub fn transcript(riddle: Riddle) -> Text {
     text.add("{index + 1}. {said.action}\n   {said.reason}\n")
   }
 
-  text + "Answer: {answer(riddle)}\n{hidden_weights(riddle)}\n"
+  end = conclusion(riddle)
+  text + "{end.action}\n   {end.reason}\n{hidden_weights(riddle)}\n"
 }

@@ -21,6 +21,7 @@ test "a riddle with each kind of step" {
     3. Share each pan of scale B into 5 equal groups, and keep one.
        One group on the left balances one group on the right.
     Answer: 1 lemon balances a weight of 3.
+       Scale B now shows this.
     Hidden weights: lemon 3, pear 6.
 
     """
@@ -30,4 +31,17 @@ test "a swap in the question's pan" {
   swap = Swap { source: 0, side: :right, place: :question, times: 1 }
   expect caption(board("2 lemon = pear", "pear"), :swap(swap)).action
     == "On the question's pan, swap 1 pear for 2 lemons."
+}
+
+test "the answer may be reached by way of the question's pan" {
+  weights = [1, 3, 1, 1, 6, 1, 1, 1]
+  swap: List<Step> = [:swap(Swap { source: 0, side: :left, place: :question, times: 1 })]
+  expect conclusion(Riddle.of(weights, board("pear = 2 lemon, 2 lemon = 6", "pear"), swap))
+    == Caption {
+      action: "Answer: 1 pear balances a weight of 6.",
+      reason: "The question's pan now holds 2 lemons, and scale B shows what balances that.",
+    }
+
+  expect conclusion(Riddle.of(weights, board("pear = 6", "pear"), swap)).reason
+    == "The question's pan now holds a weight of 6, and its weight hasn't changed."
 }

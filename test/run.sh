@@ -11,3 +11,4 @@ done
 
 "$PROGRAM" --seed 3 --out class/monday > out
 test -s class/monday/easy-3-riddle.svg
+test -s class/monday/easy-3-key.svg

@@ -14,5 +14,8 @@ text { font-family: Verdana, "DejaVu Sans", sans-serif; font-size: 20px; fill: #
 .pivot { fill: #f3d27a; stroke: #6b4520; stroke-width: 1.5 }
 .card { fill: #fff; stroke: #d5dde4; stroke-width: 2 }
 .card.question { fill: #fff8ea; stroke: #e9b873 }
+.card.changed { fill: #e3f1ff; stroke: #2f7fd0; stroke-width: 5 }
+.card.source { stroke: #2f7fd0; stroke-width: 3; stroke-dasharray: 10 8 }
+.card.solved { fill: #e8f8e4; stroke: #3d9a3a; stroke-width: 5 }
 .blank { stroke: #26303a; stroke-width: 1.5 }
 </style>
