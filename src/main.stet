@@ -9,11 +9,15 @@ import ./words
 data Options {
   grade: Grade = :easy,  // easy takes 2 or 3 steps, medium 4 or 5, and hard 6 or 7
   seed: Int?,            // which riddle to make, if not a random one
+  fruit_only: Bool,      // use no numbered weights, and ask how many of the lightest fruit
   out: cli.File?,        // the folder to save the pictures in, if not this one
 }
 
 Options is cli.Cli {
-  grade as "-g --grade", seed as "-s --seed N", out as "-o --out FOLDER"
+  grade as "-g --grade",
+  seed as "-s --seed N",
+  fruit_only as "-f --fruit-only",
+  out as "-o --out FOLDER"
 }
 
 // A seed that's chosen for the teacher is short enough to copy from a printed page.
@@ -36,7 +40,12 @@ fn run(order: Order, folder: Path) {
 
 fn main() -> u8 {
   options = cli.read<Options>("fruit-scales") catch e { return cli.report(e) }
-  order = Order { seed: options.seed else Random.below(random_seed_count), grade: options.grade }
+  order = Order {
+    seed: options.seed else Random.below(random_seed_count),
+    grade: options.grade,
+    fruit_only: options.fruit_only,
+  }
+
   folder: Path = if options.out is some(out) { out.path() } else { "." }
   run(order, folder) catch e { return io.report(1, "fruit-scales: {e}") }
   0

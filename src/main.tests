@@ -46,3 +46,10 @@ test "says so if it can't save" with scenarios {
     expect refusal.exit_code == 1 and refusal.stdout == "" and refusal.stderr.contains("taken")
   })
 }
+
+test "a riddle with fruit only asks how many, and has files of its own" with scenarios {
+  with_tool(() => {
+    expect run_command("--seed 7 --fruit-only").stdout.contains("\nHow many ")
+    expect read_file("easy-7-f-riddle.svg") is not none and read_file("easy-7-riddle.svg") is none
+  })
+}

@@ -7,10 +7,14 @@ import ./rivals
 import ./search
 
 // What the teacher asks for. The same order always gives the same riddle.
-pub data Order { seed: Int, grade: Grade }
+pub data Order { seed: Int, grade: Grade, fruit_only: Bool = false }
 
 // Tells the riddle from all others, on its pages and in its files' names.
-pub fn Order.name(self) -> Text { "{@grade.name}-{@seed}" }
+pub fn Order.name(self) -> Text {
+  var name = "{@grade.name}-{@seed}"
+  if @fruit_only { name.add("-f") }
+  name
+}
 
 // What to deal for a grade. Only the step count decides whether a deal has that grade.
 data Recipe { unknowns: Size, heaviest: Int, most_alike: Int, min_scales: Int, max_steps: Int }
@@ -21,11 +25,23 @@ table recipe_for(grade: Grade) -> Recipe {
   :hard   => Recipe { unknowns: 4, heaviest: 12, most_alike: 3, min_scales: 3, max_steps: 7 }
 }
 
+// Where the measure is a fruit, heavier ones would need more of it than a pan holds.
+const heaviest_in_fruit = 8
+
 // A single step is hardly a riddle.
 const min_steps = 2
 
 // It's quicker to deal again than to search further than this.
 const max_boards = 20_000
+
+// Returns the measure, and the fruit whose weights are hidden.
+fn deal_things(edit rng: Rng, unknowns: Size, fruit_only: Bool) -> (Thing, List<Thing>) {
+  if not fruit_only { return (:unit, rng.sample(pans.all_fruit, unknowns)) }
+
+  fruit = rng.sample(pans.all_fruit, unknowns + 1)
+  lightest = fruit.min_by(kind => Int(kind)) else panic("some fruit was dealt")
+  (lightest, fruit.filter(kind => kind != lightest))
+}
 
 // Gives `fruit` different weights, in their natural order, so that no lemon outweighs a pineapple.
 fn deal_weights(edit rng: Rng, fruit: [Thing], heaviest: Int) -> Weights {
@@ -53,7 +69,13 @@ fn leveled(left: Pan, right: Pan, weights: Weights, measure: Thing) -> Scale? {
   }
 }
 
-fn deal_scale(edit rng: Rng, fruit: [Thing], weights: Weights, recipe: Recipe) -> Scale {
+fn deal_scale(
+  edit rng: Rng,
+  fruit: [Thing],
+  weights: Weights,
+  measure: Thing,
+  recipe: Recipe,
+) -> Scale {
   loop {
     left = deal_pan(edit rng, fruit, rng.between(1, 2), recipe.most_alike)
     right = deal_pan(edit rng, fruit, rng.between(0, 2), recipe.most_alike)
@@ -62,7 +84,7 @@ fn deal_scale(edit rng: Rng, fruit: [Thing], weights: Weights, recipe: Recipe) -
     if not left.in_common_with(right).is_empty() and rng.chance(0.7) { continue }
     if left.weight(weights) != right.weight(weights) and rng.chance(0.75) { continue }
     if left == right { continue }
-    return leveled(left, right, weights, :unit) else continue
+    return leveled(left, right, weights, measure) else continue
   }
 }
 
@@ -71,15 +93,21 @@ fn deal(edit rng: Rng, order: Order) -> Riddle? {
   claim if result is some(riddle) { riddle.grade() == order.grade }
 
   recipe = recipe_for(order.grade)
-  fruit = rng.sample(pans.all_fruit, recipe.unknowns)
-  weights = deal_weights(edit rng, fruit, recipe.heaviest)
-  asked =
-    deal_pan(edit rng, fruit, if order.grade != :easy and rng.chance(0.25) { 2 } else { 1 }, 1)
+  (measure, fruit) = deal_things(edit rng, recipe.unknowns, order.fruit_only)
+  heaviest = if order.fruit_only {
+    min(recipe.heaviest, heaviest_in_fruit)
+  } else {
+    recipe.heaviest
+  }
+
+  weights = deal_weights(edit rng, fruit, heaviest)
+  asked_kinds = if order.grade != :easy and rng.chance(0.25) { 2 } else { 1 }
+  asked = deal_pan(edit rng, fruit, asked_kinds, 1)
   answer = asked.weight(weights)
 
-  var dealt = Board { scales: [], asked, measure: :unit }
+  var dealt = Board { scales: [], asked, measure }
   for _ in fruit {
-    dealt.scales.push(deal_scale(edit rng, fruit, weights, recipe))
+    dealt.scales.push(deal_scale(edit rng, fruit, weights, measure, recipe))
   }
 
   if rivals.find_rival(dealt, answer, none) is not none { return none }

@@ -6,7 +6,7 @@ table step_range(grade: Grade) -> (Int, Int) {
 
 test "each grade has several scales, and its own number of steps" {
   grade = each(Grade.all)
-  riddle = make(Order { seed: each(0..10), grade })
+  riddle = make(Order { seed: each(0..10), grade, fruit_only: each(false, true) })
   (fewest, most) = step_range(grade)
   expect fewest <= riddle.steps.size <= most
   expect 2 <= riddle.start.scales.size <= 4
@@ -23,7 +23,15 @@ test "different seeds give different riddles" {
 }
 
 test "a fruit that's larger in real life is heavier" {
-  riddle = make(Order { seed: each(0..10), grade: :medium })
+  riddle = make(Order { seed: each(0..10), grade: :medium, fruit_only: each(false, true) })
   weights = riddle.start.fruit().map(fruit => riddle.weights[Int(fruit)])
   expect weights.is_sorted() and Set.of(weights).size == weights.size
+}
+
+test "with fruit only, no pan ever holds a numbered weight" {
+  riddle = make(Order { seed: each(0..5), grade: each(Grade.all), fruit_only: true })
+  expect riddle.start.measure == riddle.start.fruit()[0]
+  for board in riddle.boards {
+    expect board.scales.all(scale => scale.left.count(:unit) + scale.right.count(:unit) == 0)
+  }
 }

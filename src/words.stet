@@ -20,7 +20,10 @@ pub fn balance(left: Pan, right: Pan) -> Text {
   "{contents(left)} {verb} {contents(right)}"
 }
 
-pub fn question(board: Board) -> Text { "What weight balances {contents(board.asked)}?" }
+pub fn question(board: Board) -> Text {
+  if board.measure is :unit { return "What weight balances {contents(board.asked)}?" }
+  "How many {board.measure.plural} balance {contents(board.asked)}?"
+}
 
 fn place_name(place: Place) -> Text {
   match place {

@@ -3,6 +3,7 @@ import ./notation { board, pan }
 
 expect contents(pan("strawberry")) == "1 strawberry"
 expect contents(pan("2 strawberry + pear + 5")) == "2 strawberries, 1 pear and a weight of 5"
+expect question(board("pear = 2 lemon", "pear", :lemon)) == "How many lemons balance 1 pear?"
 
 test "a riddle with each kind of step" {
   start = board("pear = 2 lemon, 2 pear + lemon + 1 = 16", "lemon")
