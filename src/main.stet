@@ -10,6 +10,7 @@ data Options {
   grade: Grade = :easy,  // easy takes 2 or 3 steps, medium 4 or 5, and hard 6 or 7
   seed: Int?,            // which riddle to make, if not a random one
   fruit_only: Bool,      // use no numbered weights, and ask how many of the lightest fruit
+  distraction: Bool,     // add one scale that balances but isn't needed
   out: cli.File?,        // the folder to save the pictures in, if not this one
 }
 
@@ -17,6 +18,7 @@ Options is cli.Cli {
   grade as "-g --grade",
   seed as "-s --seed N",
   fruit_only as "-f --fruit-only",
+  distraction as "-d --distraction",
   out as "-o --out FOLDER"
 }
 
@@ -44,6 +46,7 @@ fn main() -> u8 {
     seed: options.seed else Random.below(random_seed_count),
     grade: options.grade,
     fruit_only: options.fruit_only,
+    distraction: options.distraction,
   }
 
   folder: Path = if options.out is some(out) { out.path() } else { "." }

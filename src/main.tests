@@ -53,3 +53,11 @@ test "a riddle with fruit only asks how many, and has files of its own" with sce
     expect read_file("easy-7-f-riddle.svg") is not none and read_file("easy-7-riddle.svg") is none
   })
 }
+
+test "there's a distraction only if the teacher asks for one" with scenarios {
+  with_tool(() => {
+    expect run_command("--seed 7").stdout.contains("Every scale is needed.")
+    expect run_command("--seed 7 --distraction").stdout.contains(" is a distraction.")
+    expect read_file("easy-7-d-key.svg") != read_file("easy-7-key.svg")
+  })
+}

@@ -7,13 +7,27 @@ import ./rivals
 import ./search
 
 // What the teacher asks for. The same order always gives the same riddle.
-pub data Order { seed: Int, grade: Grade, fruit_only: Bool = false }
+pub data Order { seed: Int, grade: Grade, fruit_only: Bool = false, distraction: Bool = false }
 
 // Tells the riddle from all others, on its pages and in its files' names.
 pub fn Order.name(self) -> Text {
   var name = "{@grade.name}-{@seed}"
   if @fruit_only { name.add("-f") }
+  if @distraction { name.add("-d") }
   name
+}
+
+spec fn fills(riddle: Riddle, order: Order) -> Bool {
+  step_count = riddle.steps.size
+  has_grade = match order.grade {
+    :easy => 2 <= step_count <= 3
+    :medium => 4 <= step_count <= 5
+    :hard => 6 <= step_count
+  }
+
+  has_grade
+    and riddle.grade() == order.grade
+    and (riddle.distraction is not none) == order.distraction
 }
 
 // What to deal for a grade. Only the step count decides whether a deal has that grade.
@@ -88,19 +102,41 @@ fn deal_scale(
   }
 }
 
+// Weighs the decoy against fruit from the riddle, so that the scale looks useful. The decoy is on
+// no other scale, so it can never be swapped away.
+fn deal_distraction(
+  edit rng: Rng,
+  board: Board,
+  decoy: Thing,
+  weights: Weights,
+  recipe: Recipe,
+) -> Scale {
+  familiar = board.fruit().filter(kind => kind != board.measure)
+  fruit = familiar + [decoy]
+  loop {
+    scale = deal_scale(edit rng, fruit, weights, board.measure, recipe)
+    shown = scale.left.things() + scale.right.things()
+    if shown.count(kind => kind == decoy) == 1 and shown.any(kind => familiar.has(kind)) {
+      return scale
+    }
+  }
+}
+
 // Returns none if this deal doesn't suit the order.
 fn deal(edit rng: Rng, order: Order) -> Riddle? {
-  claim if result is some(riddle) { riddle.grade() == order.grade }
+  claim if result is some(riddle) { fills(riddle, order) }
 
   recipe = recipe_for(order.grade)
-  (measure, fruit) = deal_things(edit rng, recipe.unknowns, order.fruit_only)
+  decoy_count = if order.distraction { 1 } else { 0 }
+  (measure, hidden) = deal_things(edit rng, recipe.unknowns + decoy_count, order.fruit_only)
+  fruit = hidden[decoy_count..]
   heaviest = if order.fruit_only {
     min(recipe.heaviest, heaviest_in_fruit)
   } else {
     recipe.heaviest
   }
 
-  weights = deal_weights(edit rng, fruit, heaviest)
+  weights = deal_weights(edit rng, hidden, heaviest)
   asked_kinds = if order.grade != :easy and rng.chance(0.25) { 2 } else { 1 }
   asked = deal_pan(edit rng, fruit, asked_kinds, 1)
   answer = asked.weight(weights)
@@ -112,16 +148,26 @@ fn deal(edit rng: Rng, order: Order) -> Riddle? {
 
   if rivals.find_rival(dealt, answer, none) is not none { return none }
 
-  start = rivals.without_spare_scales(dealt, answer)
+  var start = rivals.without_spare_scales(dealt, answer)
   if start.scales.size < recipe.min_scales { return none }
+
+  distraction: Size? = if order.distraction { rng.between(0, start.scales.size) } else { none }
+  if distraction is some(index) {
+    scale = deal_distraction(edit rng, start, hidden[0], weights, recipe)
+    start.scales.insert(index, scale)
+  }
 
   steps = try search.explain(start, recipe.max_steps, max_boards)
   if steps.size < min_steps or grade_for(steps.size) != order.grade { return none }
-  Riddle.of(weights, start, steps) catch flaw { panic("a deal broke a rule: {flaw}") }
+  Riddle.of(weights, start, steps, distraction) catch flaw {
+    // Now and then, a distraction turns out to be of some use.
+    if order.distraction and flaw is :spare_scale | :bad_distraction { return none }
+    panic("a deal broke a rule: {flaw}")
+  }
 }
 
 pub fn make(order: Order) -> Riddle {
-  claim result.grade() == order.grade
+  claim fills(result, order)
 
   var rng = random.new(order.seed)
   loop {

@@ -35,3 +35,24 @@ test "with fruit only, no pan ever holds a numbered weight" {
     expect board.scales.all(scale => scale.left.count(:unit) + scale.right.count(:unit) == 0)
   }
 }
+
+test "a distraction has a fruit of its own, and the riddle is as hard without it" {
+  order = Order {
+    seed: each(0..5),
+    grade: each(Grade.all),
+    fruit_only: each(false, true),
+    distraction: true,
+  }
+
+  riddle = make(order)
+  var rest = copy riddle.start
+  _ = rest.scales.remove(riddle.distraction else panic("no distraction"))
+  expect rest.scales.size >= 2 and rest.fruit().size == riddle.start.fruit().size - 1
+  expect search.explain(rest, 7, max_boards)?.size == riddle.steps.size
+}
+
+test "the distraction may be any of the scales" {
+  places =
+    List.filled_by(20, seed => make(Order { seed, grade: :easy, distraction: true }).distraction)
+  expect places.has(each(0, 1, 2))
+}

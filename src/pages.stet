@@ -24,6 +24,7 @@ table Look | note: Str {
   question | ""
   changed  | "changed"
   source   | "used for the swap"
+  spare    | "not needed"
   solved   | ""
 }
 
@@ -134,13 +135,13 @@ fn Key.add_cards(edit self, cards: [Card], height: Int) {
 }
 
 // Draws every scale, and marks those that took part in the step that led here.
-fn Key.add_board(edit self, board: Board, step: Step?) {
+fn Key.add_board(edit self, board: Board, step: Step?, distraction: Size?) {
   var cards = List<Card>()
   for index, scale in board.scales {
     look: Look = match step {
       some(taken) if taken.target() == index => :changed
       some(taken) if taken.source() == index => :source
-      else => :plain
+      else => if index == distraction { :spare } else { :plain }
     }
 
     cards.push(Card { label: words.letter(index), look, picture: drawing.level_scale(scale) })
@@ -158,16 +159,13 @@ pub fn key_page(riddle: Riddle, name: Str) -> Text {
   key.body.push(line("title", margin, 80, "{title}: the key"))
   key.body.push(line("end", width - margin, 80, "Riddle {name} ({words.grading(riddle)})"))
 
-  key.add_caption(Caption {
-    action: words.question(riddle.start),
-    reason: "We start with these scales.",
-  })
+  key.add_caption(Caption { action: words.question(riddle.start), reason: words.opening(riddle) })
 
-  key.add_board(riddle.start, none)
+  key.add_board(riddle.start, none, riddle.distraction)
   for index, step in riddle.steps {
     caption = words.caption(riddle.boards[index], step)
     key.add_caption(Caption { ..caption, action: "{index + 1}. {caption.action}" })
-    key.add_board(riddle.boards[index + 1], step)
+    key.add_board(riddle.boards[index + 1], step, riddle.distraction)
   }
 
   key.add_caption(words.conclusion(riddle))

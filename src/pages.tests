@@ -25,3 +25,11 @@ test "the key redraws every scale after each step, and ends with the question's 
   expect svg.count("'card source'") == riddle.steps.count(step => step is :swap(_))
   expect svg.contains(words.conclusion(riddle).action)
 }
+
+test "only the key gives the distraction away" {
+  riddle = maker.make(Order { seed: each(0..5), grade: :medium, distraction: true })
+  svg = riddle_page(riddle, "name")
+  expect scales_in(svg) == expected(riddle.start)
+  expect svg.count("'card plain'") == riddle.start.scales.size and not svg.contains("needed")
+  expect key_page(riddle, "name").count("'card spare'") == riddle.boards.size
+}

@@ -18,30 +18,48 @@ pub type Riddle {
   pub readonly steps: List<Step>,
   pub readonly boards: List<Board>,  // The start, and then the board after each step.
   pub readonly answer: Answer,
-  pub readonly solved: Scale,  // The question's scale, with its empty pan filled.
-  rivals: List<Weights>,
+  pub readonly solved: Scale,       // The question's scale, with its empty pan filled.
+  pub readonly distraction: Size?,  // The scale that isn't needed, if there is one.
+  rivals: List<Weights?>,
 }
   // Every scale that's drawn level has equal totals.
   claim is_whole(@weights) and fits(@start, @weights, none) and balances(@solved, @weights)
   claim every board in @boards { fits(board, @weights, none) }
 
-  // Any weights that fit the scales give the same answer.
+  // Any weights that fit the scales give the same answer, even if they don't fit the distraction.
   claim every weights: Weights {
-    if fits(@start, weights, none) { is_answer(@start, weights, @answer.count) }
+    if fits(@start, weights, @distraction) { is_answer(@start, weights, @answer.count) }
   }
 
-  // Without any one scale, some other answer would fit.
+  // Without any other scale, a different answer would fit.
   claim @rivals.size == @start.scales.size
-  claim every index, rival in @rivals { is_rival(@start, @answer.count, index, rival) }
+  claim every index, rival in @rivals {
+    index == @distraction
+      or (rival is some(weights) and is_rival(@start, @answer.count, index, weights))
+  }
+  claim if @distraction is some(index) { index < @start.scales.size }
 
   // The key goes from the riddle to its answer by the three kinds of step, and nothing else.
   claim @boards.size == @steps.size + 1 and @boards[0] == @start
   claim every index, step in @steps { @boards[index].after(step) == @boards[index + 1] }
   claim @boards[@steps.size].answer() == @answer
 
-pub type Flaw = bad_weights | not_level | impossible_step | no_answer | spare_scale
+pub type Flaw =
+  | bad_weights
+  | not_level
+  | impossible_step
+  | no_answer
+  | spare_scale
+  | bad_distraction
 
-pub fn Riddle.of(weights: Weights, start: Board, steps: [Step]) -> Riddle {
+pub fn Riddle.of(
+  weights: Weights,
+  start: Board,
+  steps: [Step],
+  distraction: Size? = none,
+) -> Riddle {
+  claim if succeeds { result.steps == steps and result.distraction == distraction }
+
   if not pans.are_whole(weights) { fail Flaw.bad_weights }
   if not start.is_level(weights) { fail Flaw.not_level }
 
@@ -52,25 +70,32 @@ pub fn Riddle.of(weights: Weights, start: Board, steps: [Step]) -> Riddle {
     invariant every earlier in boards { fits(earlier, weights, none) }
     invariant board.measure == start.measure
     invariant every other: Weights {
-      if fits(start, other, none) {
-        fits(board, other, none) and total(board.asked, other) == total(start.asked, other)
+      if fits(start, other, distraction) {
+        fits(board, other, distraction) and total(board.asked, other) == total(start.asked, other)
       }
     }
 
+    if step.involves(distraction) { fail Flaw.bad_distraction }
     board = board.after(step) else fail Flaw.impossible_step
     boards.push(board)
   }
 
   answer = board.answer() else fail Flaw.no_answer
+  if distraction is some(index) and (index >= start.scales.size or answer.scale == index) {
+    fail Flaw.bad_distraction
+  }
+
   filling = Pan.holding(start.measure, answer.count) else panic("the answer was read off a pan")
 
-  var rivals = List<Weights>()
+  var rivals = List<Weights?>()
   for index in 0..start.scales.size {
-    rivals.push(find_rival(start, answer.count, index) else fail Flaw.spare_scale)
+    rival = if index == distraction { none } else { find_rival(start, answer.count, index) }
+    if rival is none and index != distraction { fail Flaw.spare_scale }
+    rivals.push(rival)
   }
 
   solved = Scale { left: start.asked, right: filling }
-  Riddle { weights, start, steps, boards, answer, solved, rivals }
+  Riddle { weights, start, steps, boards, answer, solved, distraction, rivals }
 }
 
 pub fn Riddle.grade(self) -> Grade { grade_for(@steps.size) }

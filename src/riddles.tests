@@ -19,6 +19,19 @@ test "each flaw is refused" {
   expect Riddle.of(weights, board("2 apple = 10, pear = 6", "apple"), halve) fails :spare_scale
 }
 
+test "one scale may be spare, if it's named as the distraction and the key doesn't use it" {
+  halve: List<Step> = [:share(0, 2)]
+  start = board("2 apple = 10, pear = apple + 1", "apple")
+  expect Riddle.of(weights, start, halve, 1).distraction == 1
+  expect Riddle.of(weights, start, halve, each(0, 2)) fails :bad_distraction
+  expect Riddle.of(weights, board("pear = 6, apple = 5", "apple"), [], 1) fails :bad_distraction
+}
+
+test "a distraction may not stand in for a needed scale" {
+  start = board("2 apple = 10, apple + 1 = 6", "apple")
+  expect Riddle.of(weights, start, [:share(0, 2)], 1) fails :spare_scale
+}
+
 test "the step count sets the grade" {
   expect [2, 3, 4, 5, 6, 8].map(count => grade_for(count).name).join(" ")
     == "easy easy medium medium hard hard"

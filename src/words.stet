@@ -72,6 +72,11 @@ pub fn conclusion(riddle: Riddle) -> Caption {
   Caption { action: "Answer: {balance(riddle.solved.left, riddle.solved.right)}.", reason }
 }
 
+pub fn opening(riddle: Riddle) -> Text {
+  index = riddle.distraction else return "Every scale is needed."
+  "Scale {letter(index)} is a distraction. It balances, but it isn't needed."
+}
+
 pub fn grading(riddle: Riddle) -> Text {
   "{riddle.grade().name}, {riddle.steps.size.with_noun("step", "steps")}"
 }
@@ -87,7 +92,7 @@ pub fn transcript(riddle: Riddle) -> Text {
     text.add("Scale {letter(index)}: {balance(scale.left, scale.right)}.\n")
   }
 
-  text.add("{question(riddle.start)}\n\nKey ({grading(riddle)})\n")
+  text.add("{question(riddle.start)}\n\nKey ({grading(riddle)})\n{opening(riddle)}\n")
   for index, step in riddle.steps {
     said = caption(riddle.boards[index], step)
     text.add("{index + 1}. {said.action}\n   {said.reason}\n")

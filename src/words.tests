@@ -15,6 +15,7 @@ test "a riddle with each kind of step" {
     What weight balances 1 lemon?
 
     Key (easy, 3 steps)
+    Every scale is needed.
     1. Remove a weight of 1 from both pans of scale B.
        Both pans lose the same, so they still balance.
     2. On the left pan of scale B, swap 2 pears for 4 lemons.
@@ -45,4 +46,10 @@ test "the answer may be reached by way of the question's pan" {
 
   expect conclusion(Riddle.of(weights, board("pear = 6", "pear"), swap)).reason
     == "The question's pan now holds a weight of 6, and its weight hasn't changed."
+}
+
+test "the key names the distraction" {
+  start = board("pear = 2 lemon, 2 lemon = 6", "lemon")
+  riddle = Riddle.of([1, 3, 1, 1, 6, 1, 1, 1], start, [:share(1, 2)], 0)
+  expect opening(riddle) == "Scale A is a distraction. It balances, but it isn't needed."
 }

@@ -16,6 +16,8 @@ text { font-family: Verdana, "DejaVu Sans", sans-serif; font-size: 20px; fill: #
 .card.question { fill: #fff8ea; stroke: #e9b873 }
 .card.changed { fill: #e3f1ff; stroke: #2f7fd0; stroke-width: 5 }
 .card.source { stroke: #2f7fd0; stroke-width: 3; stroke-dasharray: 10 8 }
+.card.spare { fill: #eee }
+.card.spare ~ g { opacity: .45 }
 .card.solved { fill: #e8f8e4; stroke: #3d9a3a; stroke-width: 5 }
 .blank { stroke: #26303a; stroke-width: 1.5 }
 </style>
