@@ -31,6 +31,12 @@ pub type Riddle {
     if fits(@start, weights, @distraction) { is_answer(@start, weights, @answer.count) }
   }
 
+  // That's the answer on the key's last scale.
+  claim @solved.left == @start.asked
+  claim every weights: Weights {
+    total(@solved.right, weights) == @answer.count * weights[Int(@start.measure)]
+  }
+
   // Without any other scale, a different answer would fit.
   claim @rivals.size == @start.scales.size
   claim every index, rival in @rivals {
