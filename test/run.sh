@@ -1,14 +1,16 @@
 #!/bin/sh
-# Runs the built program, $PROGRAM, in an empty folder.
+# Runs the built program, $PROGRAM, in an empty folder. audit.py checks what the pictures show.
 set -eu
 
-for grade in easy medium hard; do
-  "$PROGRAM" --grade $grade --seed 1 > out
-  grep -q "^Key ($grade, " out
+# The largest kind of riddle, from the seeds at each end of the range, is the same every time.
+for seed in -9223372036854775808 9223372036854775807; do
+  "$PROGRAM" --grade hard --fruit-only --distraction --seed $seed --out class/monday > first
+  "$PROGRAM" -fd -g hard -s $seed -o class/tuesday > second
+  grep -q '^Key (hard, ' first
+  cmp first second
+  test -s "class/monday/hard-$seed-f-d-riddle.svg"
+  test -s "class/monday/hard-$seed-f-d-key.svg"
 done
 
+diff -r class/monday class/tuesday
 "$PROGRAM" --help | grep -q usage
-
-"$PROGRAM" --seed 3 --out class/monday > out
-test -s class/monday/easy-3-riddle.svg
-test -s class/monday/easy-3-key.svg
