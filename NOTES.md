@@ -17,3 +17,18 @@
 4. Every scale is needed, apart from the one distraction that a teacher may ask for.
 5. The number of steps sets the grade, and the teacher gets the grade that they asked for.
 6. The pictures show exactly the fruit and weights that the reasoning used.
+
+## Other rules
+- The key keeps two habits, even where a trick would be shorter. What both pans of a scale have in
+  common is removed before that scale is used, and what the answer is measured in is never swapped
+  away. The grade counts the shortest key that keeps them.
+- One step may remove several things, or swap several copies of one group. Reading off the answer
+  isn't a step.
+- The question's scale is drawn tilted until its empty pan is filled.
+- A medium or hard question sometimes asks about two different fruits together. The scales then
+  needn't determine each one's weight.
+- Each kind of fruit has a different weight, in the order strawberry, lemon, banana, apple, pear,
+  pineapple, watermelon. The key lists the hidden weights. Numbered weights have no unit.
+- A pan holds at most 12 pieces. Its numbered weights are drawn as one, of at most 99.
+- A distraction has one kind of fruit that's on no other scale, and it may have any letter.
+- Making a riddle again replaces its two files. A different riddle never does.
