@@ -31,16 +31,19 @@ spec fn fills(riddle: Riddle, order: Order) -> Bool {
 }
 
 // What to deal for a grade. Only the step count decides whether a deal has that grade.
-data Recipe { unknowns: Size, heaviest: Int, most_alike: Int, min_scales: Int, max_steps: Int }
+data Recipe { unknowns: Size, heaviest: Int, min_scales: Int, max_steps: Int }
 
 table recipe_for(grade: Grade) -> Recipe {
-  :easy   => Recipe { unknowns: 2, heaviest: 7, most_alike: 3, min_scales: 2, max_steps: 3 }
-  :medium => Recipe { unknowns: 3, heaviest: 10, most_alike: 3, min_scales: 2, max_steps: 5 }
-  :hard   => Recipe { unknowns: 4, heaviest: 12, most_alike: 3, min_scales: 3, max_steps: 7 }
+  :easy   => Recipe { unknowns: 2, heaviest: 7, min_scales: 2, max_steps: 3 }
+  :medium => Recipe { unknowns: 3, heaviest: 10, min_scales: 2, max_steps: 5 }
+  :hard   => Recipe { unknowns: 4, heaviest: 12, min_scales: 3, max_steps: 7 }
 }
 
 // Where the measure is a fruit, heavier ones would need more of it than a pan holds.
 const heaviest_in_fruit = 8
+
+// The most of one hidden fruit that's dealt to a pan.
+const most_alike_dealt = 3
 
 // A single step is hardly a riddle.
 const min_steps = 2
@@ -65,6 +68,7 @@ fn deal_weights(edit rng: Rng, fruit: [Thing], heaviest: Int) -> Weights {
   weights
 }
 
+// Each count is the smaller of two draws, so that small counts are the commonest.
 fn deal_pan(edit rng: Rng, fruit: [Thing], kinds: Size, most_alike: Int) -> Pan {
   var counts = [0; kind_count]
   for kind in rng.sample(fruit, kinds) {
@@ -83,16 +87,10 @@ fn leveled(left: Pan, right: Pan, weights: Weights, measure: Thing) -> Scale? {
   }
 }
 
-fn deal_scale(
-  edit rng: Rng,
-  fruit: [Thing],
-  weights: Weights,
-  measure: Thing,
-  recipe: Recipe,
-) -> Scale {
+fn deal_scale(edit rng: Rng, fruit: [Thing], weights: Weights, measure: Thing) -> Scale {
   loop {
-    left = deal_pan(edit rng, fruit, rng.between(1, 2), recipe.most_alike)
-    right = deal_pan(edit rng, fruit, rng.between(0, 2), recipe.most_alike)
+    left = deal_pan(edit rng, fruit, rng.between(1, 2), most_alike_dealt)
+    right = deal_pan(edit rng, fruit, rng.between(0, 2), most_alike_dealt)
 
     // Left to chance, most scales would have fruit to remove, and few would have fruit alone.
     if not left.in_common_with(right).is_empty() and rng.chance(0.7) { continue }
@@ -104,17 +102,11 @@ fn deal_scale(
 
 // Weighs the decoy against fruit from the riddle, so that the scale looks useful. The decoy is on
 // no other scale, so it can never be swapped away.
-fn deal_distraction(
-  edit rng: Rng,
-  board: Board,
-  decoy: Thing,
-  weights: Weights,
-  recipe: Recipe,
-) -> Scale {
+fn deal_distraction(edit rng: Rng, board: Board, decoy: Thing, weights: Weights) -> Scale {
   familiar = board.fruit().filter(kind => kind != board.measure)
   fruit = familiar + [decoy]
   loop {
-    scale = deal_scale(edit rng, fruit, weights, board.measure, recipe)
+    scale = deal_scale(edit rng, fruit, weights, board.measure)
     shown = scale.left.things() + scale.right.things()
     if shown.count(kind => kind == decoy) == 1 and shown.any(kind => familiar.has(kind)) {
       return scale
@@ -143,7 +135,7 @@ fn deal(edit rng: Rng, order: Order) -> Riddle? {
 
   var dealt = Board { scales: [], asked, measure }
   for _ in fruit {
-    dealt.scales.push(deal_scale(edit rng, fruit, weights, measure, recipe))
+    dealt.scales.push(deal_scale(edit rng, fruit, weights, measure))
   }
 
   if rivals.find_rival(dealt, answer, none) is not none { return none }
@@ -153,7 +145,7 @@ fn deal(edit rng: Rng, order: Order) -> Riddle? {
 
   distraction: Size? = if order.distraction { rng.between(0, start.scales.size) } else { none }
   if distraction is some(index) {
-    scale = deal_distraction(edit rng, start, hidden[0], weights, recipe)
+    scale = deal_distraction(edit rng, start, hidden[0], weights)
     start.scales.insert(index, scale)
   }
 
