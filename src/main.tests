@@ -1,5 +1,5 @@
 // These tests run the real main on a simulated machine.
-import server/scenarios { read_file, run_command, write_file }
+import server/scenarios { check_concurrent, read_file, run_command, write_file }
 
 fn with_tool(scene: fn()) { scenarios.run(main, autostart: false, scene) }
 
@@ -60,4 +60,9 @@ test "there's a distraction only if the teacher asks for one" with scenarios {
     expect run_command("--seed 7 --distraction").stdout.contains(" is a distraction.")
     expect read_file("easy-7-d-key.svg") != read_file("easy-7-key.svg")
   })
+}
+
+test "two runs can save to one folder at once" (is_same_riddle: Bool) with scenarios {
+  seed = if is_same_riddle { 7 } else { 8 }
+  with_tool(() => check_concurrent("--seed 7 --out class", "--seed {seed} --out class"))
 }
