@@ -1,6 +1,5 @@
 // What a pan can hold, and the arithmetic of pans. Nothing here makes a negative or a fractional
 // count: an operation that would need one returns none.
-import arrays
 
 // The fruit is listed from light to heavy. A pan's units are drawn as one numbered weight.
 pub table Thing | plural: Str {
@@ -48,6 +47,12 @@ pub fn are_whole(weights: Weights) -> Bool {
   claim result == is_whole(weights)
 
   weights[Int(Thing.unit)] == 1 and weights.all(weight => weight >= 1)
+}
+
+fn for_each_kind(count: fn(Size) -> Int) -> Counts {
+  var counts = [0; kind_count]
+  for kind in 0..kind_count { counts[kind] = count(kind) }
+  counts
 }
 
 pub fn Pan.empty() -> Pan { Pan { counts: [0; kind_count] } }
@@ -119,7 +124,9 @@ pub fn Pan.copies_of(self, group: Pan) -> Int {
 }
 
 pub fn Pan.in_common_with(self, other: Pan) -> Pan {
-  Pan { counts: arrays.filled_by(kind => min(@counts[kind], other.counts[kind])) }
+  var common = Pan.empty()
+  for kind in 0..kind_count { common.counts[kind] = min(@counts[kind], other.counts[kind]) }
+  common
 }
 
 pub fn Pan.plus(self, more: Pan) -> Pan? {
@@ -129,7 +136,7 @@ pub fn Pan.plus(self, more: Pan) -> Pan? {
     }
   }
 
-  Pan.of(arrays.filled_by(kind => Int(@counts[kind]) + more.counts[kind]))
+  Pan.of(for_each_kind(kind => Int(@counts[kind]) + more.counts[kind]))
 }
 
 pub fn Pan.minus(self, part: Pan) -> Pan? {
@@ -139,7 +146,7 @@ pub fn Pan.minus(self, part: Pan) -> Pan? {
     }
   }
 
-  Pan.of(arrays.filled_by(kind => Int(@counts[kind]) - part.counts[kind]))
+  Pan.of(for_each_kind(kind => Int(@counts[kind]) - part.counts[kind]))
 }
 
 pub fn Pan.times(self, copies: Int) -> Pan? {
@@ -147,7 +154,7 @@ pub fn Pan.times(self, copies: Int) -> Pan? {
     every weights: Weights { total(pan, weights) == copies * total(self, weights) }
   }
 
-  Pan.of(arrays.filled_by(kind => @counts[kind] * copies))
+  Pan.of(for_each_kind(kind => @counts[kind] * copies))
 }
 
 // Returns one of the equal groups, or none if something would have to be cut.
@@ -158,6 +165,6 @@ pub fn Pan.shared_into(self, groups: Int) -> Pan? {
     every weights: Weights { groups * total(group, weights) == total(self, weights) }
   }
 
-  group = try Pan.of(arrays.filled_by(kind => @counts[kind] / groups))
+  group = try Pan.of(for_each_kind(kind => @counts[kind] / groups))
   if group.times(groups) == self { group } else { none }
 }
