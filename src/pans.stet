@@ -25,6 +25,14 @@ pub type Counts = [Int; kind_count]
 pub type Weights = [Int; kind_count]
 
 pub type Pan { pub readonly counts: [u8; kind_count] }
+  // Every pan can be drawn in full.
+  claim pieces_in(@counts) <= max_pieces and @counts[Int(Thing.unit)] <= max_units
+
+// Each fruit is a piece, and so is the one weight that stands for all of the units.
+pub spec fn pieces_in(counts: [u8; kind_count]) -> Int {
+  fruit = counts[0] + counts[1] + counts[2] + counts[3] + counts[4] + counts[5] + counts[6]
+  if counts[7] > 0 { fruit + 1 } else { fruit }
+}
 
 // What a pan weighs, if each thing weighs what `weights` says.
 pub spec fn total(pan: Pan, weights: Weights) -> Int {
@@ -55,6 +63,13 @@ fn for_each_kind(count: fn(Size) -> Int) -> Counts {
   counts
 }
 
+fn count_pieces(counts: [u8; kind_count]) -> Int {
+  claim result == pieces_in(counts)
+
+  units = Int(counts[Int(Thing.unit)])
+  counts.sum(count => Int(count)) - units + min(units, 1)
+}
+
 pub fn Pan.empty() -> Pan { Pan { counts: [0; kind_count] } }
 
 // Returns none if a count is negative, or the pan would be too full to draw.
@@ -63,10 +78,15 @@ pub fn Pan.of(counts: Counts) -> Pan? {
     every kind in 0..kind_count { pan.counts[kind] == counts[kind] }
   }
 
-  var pan = Pan.empty()
-  for kind in 0..kind_count { pan.counts[kind] = try u8.of(counts[kind]) }
-  if pan.piece_count() > max_pieces or pan.count(:unit) > max_units { return none }
-  pan
+  // Nothing that a pan could hold is refused.
+  claim every pan: Pan {
+    if every kind in 0..kind_count { pan.counts[kind] == counts[kind] } { result == pan }
+  }
+
+  var held: [u8; kind_count] = [0; kind_count]
+  for kind in 0..kind_count { held[kind] = try u8.of(counts[kind]) }
+  if count_pieces(held) > max_pieces or held[Int(Thing.unit)] > max_units { return none }
+  Pan { counts: held }
 }
 
 pub fn Pan.holding(thing: Thing, count: Int) -> Pan? {
@@ -86,9 +106,7 @@ pub fn Pan.is_empty(self) -> Bool { self == Pan.empty() }
 pub fn Pan.things(self) -> List<Thing> { Thing.all.filter(thing => @count(thing) > 0) }
 
 // Counts the objects in the pan's picture, where all of its units are one weight.
-pub fn Pan.piece_count(self) -> Int {
-  @counts.sum(count => Int(count)) - @count(:unit) + min(@count(:unit), 1)
-}
+pub fn Pan.piece_count(self) -> Int { count_pieces(@counts) }
 
 pub fn Pan.weight(self, weights: Weights) -> Int {
   claim result == total(self, weights)
@@ -124,9 +142,9 @@ pub fn Pan.copies_of(self, group: Pan) -> Int {
 }
 
 pub fn Pan.in_common_with(self, other: Pan) -> Pan {
-  var common = Pan.empty()
-  for kind in 0..kind_count { common.counts[kind] = min(@counts[kind], other.counts[kind]) }
-  common
+  var counts = @counts
+  for kind in 0..kind_count { counts[kind] = min(counts[kind], other.counts[kind]) }
+  Pan { counts }
 }
 
 pub fn Pan.plus(self, more: Pan) -> Pan? {
