@@ -1,5 +1,5 @@
 // The scales of a riddle, and the three steps that a pupil may take with them.
-import ./pans { Pan, Thing, Weights, total }
+import ./pans { Pan, Thing, Weights, kind_count, total }
 
 pub type Side = left | right
 pub data Scale { left: Pan, right: Pan }
@@ -29,6 +29,73 @@ pub spec fn fits(board: Board, weights: Weights, ignored: Size?) -> Bool {
 
 pub spec fn is_answer(board: Board, weights: Weights, count: Int) -> Bool {
   total(board.asked, weights) == count * weights[Int(board.measure)]
+}
+
+// What the three steps mean, count by count. These share no code with `Board.after`.
+spec fn holds_something(pan: Pan) -> Bool {
+  any kind in 0..kind_count { pan.counts[kind] > 0 }
+}
+
+spec fn is_removal(before: Pan, things: Pan, after: Pan) -> Bool {
+  holds_something(things) and holds_something(after) and every kind in 0..kind_count {
+    before.counts[kind] == after.counts[kind] + things.counts[kind]
+  }
+}
+
+spec fn is_sharing(before: Pan, groups: Int, after: Pan) -> Bool {
+  groups >= 2
+    and holds_something(after)
+    and every kind in 0..kind_count { before.counts[kind] == groups * after.counts[kind] }
+}
+
+spec fn is_swap(before: Pan, source: Scale, side: Side, times: Int, after: Pan) -> Bool {
+  (given, gained) = match side {
+    :left => (source.left, source.right)
+    :right => (source.right, source.left)
+  }
+
+  times >= 1 and holds_something(given) and every kind in 0..kind_count {
+    rest = before.counts[kind] - times * given.counts[kind]
+    rest >= 0 and after.counts[kind] == rest + times * gained.counts[kind]
+  }
+}
+
+spec fn differs_only_at(before: Board, changed: Size, after: Board) -> Bool {
+  after.asked == before.asked
+    and every index, scale in before.scales { index == changed or after.scales.get(index) == scale }
+}
+
+// Whether taking just the step that's named, and changing nothing else, leads to `after`.
+pub spec fn is_step(before: Board, step: Step, after: Board) -> Bool {
+  if after.measure != before.measure or after.scales.size != before.scales.size { return false }
+  match step {
+    :remove(index, things) => {
+      (some(was), some(now)) = (before.scales.get(index), after.scales.get(index)) else return false
+      is_removal(was.left, things, now.left)
+        and is_removal(was.right, things, now.right)
+        and differs_only_at(before, index, after)
+    }
+    :share(index, groups) => {
+      (some(was), some(now)) = (before.scales.get(index), after.scales.get(index)) else return false
+      is_sharing(was.left, groups, now.left)
+        and is_sharing(was.right, groups, now.right)
+        and differs_only_at(before, index, after)
+    }
+    :swap(Swap { source, side, place: :question, times }) => {
+      known = before.scales.get(source) else return false
+      is_swap(before.asked, known, side, times, after.asked) and after.scales == before.scales
+    }
+    :swap(Swap { source, side, place: :pan(index, changed_side), times }) => {
+      known = before.scales.get(source) else return false
+      (some(was), some(now)) = (before.scales.get(index), after.scales.get(index)) else return false
+      is_swapped = match changed_side {
+        :left => is_swap(was.left, known, side, times, now.left) and now.right == was.right
+        :right => is_swap(was.right, known, side, times, now.right) and now.left == was.left
+      }
+
+      index != source and is_swapped and differs_only_at(before, index, after)
+    }
+  }
 }
 
 pub fn Side.other(self) -> Side {
@@ -89,6 +156,11 @@ pub fn Step.involves(self, scale: Size?) -> Bool {
 }
 
 fn Scale.without(self, things: Pan) -> Scale? {
+  claim every next: Scale {
+    (result == next)
+      == (is_removal(@left, things, next.left) and is_removal(@right, things, next.right))
+  }
+
   claim if result is some(next) {
     every weights: Weights {
       if balances(self, weights) { balances(next, weights) }
@@ -100,6 +172,11 @@ fn Scale.without(self, things: Pan) -> Scale? {
 }
 
 fn Scale.shared_into(self, groups: Int) -> Scale? {
+  claim every next: Scale {
+    (result == next)
+      == (is_sharing(@left, groups, next.left) and is_sharing(@right, groups, next.right))
+  }
+
   claim if result is some(next) {
     every weights: Weights {
       if balances(self, weights) { balances(next, weights) }
@@ -107,17 +184,19 @@ fn Scale.shared_into(self, groups: Int) -> Scale? {
   }
 
   if groups < 2 { return none }
-  Scale { left: try @left.shared_into(groups), right: try @right.shared_into(groups) }
+  next = Scale { left: try @left.shared_into(groups), right: try @right.shared_into(groups) }
+  if next.left.is_empty() or next.right.is_empty() { none } else { next }
 }
 
 fn swapped(pan: Pan, source: Scale, side: Side, times: Int) -> Pan? {
+  claim every next: Pan { (result == next) == is_swap(pan, source, side, times, next) }
   claim if result is some(next) {
     every weights: Weights {
       if balances(source, weights) { total(next, weights) == total(pan, weights) }
     }
   }
 
-  if times < 1 { return none }
+  if times < 1 or source.pan(side).is_empty() { return none }
 
   // What goes out has to be there before anything comes in, so that no fruit is ever owed.
   rest = try pan.minus(try source.pan(side).times(times))
@@ -126,6 +205,12 @@ fn swapped(pan: Pan, source: Scale, side: Side, times: Int) -> Pan? {
 
 // Returns none if the step can't be taken with whole fruit that's really there.
 pub fn Board.after(self, step: Step) -> Board? {
+  // It takes the step that's named, and refuses only one that can't be taken.
+  claim if result is some(next) { is_step(self, step, next) }
+  claim every next: Board {
+    if is_step(self, step, next) { result == next }
+  }
+
   // Whatever the things weigh, level scales stay level, and the question's pan keeps its weight.
   claim if result is some(next) {
     next.measure == @measure

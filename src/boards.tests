@@ -40,6 +40,12 @@ test "a swap can't borrow a fruit that it would then put back" {
   expect start.after(swap_step(0, :left, :pan(1, :left))) is none
 }
 
+test "an empty pan can't be shared, or swapped for something" {
+  start = board("4 apple = 0, pear = 6", "pear")
+  expect start.after(:share(0, 2)) is none
+  expect start.after(swap_step(0, :right, :question)) is none
+}
+
 test "the answer is seen once it's alone opposite what's asked" {
   expect board("lemon = 3, 6 = pear", "pear").answer() == Answer { count: 6, scale: 1 }
   expect board("pear = 2 lemon", "pear", :lemon).answer() == Answer { count: 2, scale: 0 }

@@ -148,6 +148,11 @@ pub fn Pan.in_common_with(self, other: Pan) -> Pan {
 }
 
 pub fn Pan.plus(self, more: Pan) -> Pan? {
+  claim every pan: Pan {
+    (result == pan)
+      == every kind in 0..kind_count { pan.counts[kind] == @counts[kind] + more.counts[kind] }
+  }
+
   claim if result is some(pan) {
     every weights: Weights {
       total(pan, weights) == total(self, weights) + total(more, weights)
@@ -158,6 +163,12 @@ pub fn Pan.plus(self, more: Pan) -> Pan? {
 }
 
 pub fn Pan.minus(self, part: Pan) -> Pan? {
+  claim (result is not none) == every kind in 0..kind_count { part.counts[kind] <= @counts[kind] }
+  claim every pan: Pan {
+    (result == pan)
+      == every kind in 0..kind_count { pan.counts[kind] == @counts[kind] - part.counts[kind] }
+  }
+
   claim if result is some(pan) {
     every weights: Weights {
       total(pan, weights) == total(self, weights) - total(part, weights)
@@ -168,6 +179,17 @@ pub fn Pan.minus(self, part: Pan) -> Pan? {
 }
 
 pub fn Pan.times(self, copies: Int) -> Pan? {
+  // There's room for whatever is part of some pan.
+  claim every larger: Pan {
+    if every kind in 0..kind_count { 0 <= copies * @counts[kind] <= larger.counts[kind] } {
+      result is not none
+    }
+  }
+
+  claim every pan: Pan {
+    (result == pan) == every kind in 0..kind_count { pan.counts[kind] == copies * @counts[kind] }
+  }
+
   claim if result is some(pan) {
     every weights: Weights { total(pan, weights) == copies * total(self, weights) }
   }
@@ -178,6 +200,10 @@ pub fn Pan.times(self, copies: Int) -> Pan? {
 // Returns one of the equal groups, or none if something would have to be cut.
 pub fn Pan.shared_into(self, groups: Int) -> Pan? {
   require groups >= 1
+
+  claim every pan: Pan {
+    (result == pan) == every kind in 0..kind_count { groups * pan.counts[kind] == @counts[kind] }
+  }
 
   claim if result is some(group) {
     every weights: Weights { groups * total(group, weights) == total(self, weights) }

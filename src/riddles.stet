@@ -1,6 +1,6 @@
 // A finished riddle. Whatever proposes one, it has to pass through `Riddle.of`, so everything
 // that's printed or drawn keeps the rules below.
-import ./boards { Answer, Board, Scale, Step, balances, fits, is_answer }
+import ./boards { Answer, Board, Scale, Step, balances, fits, is_answer, is_step }
 import ./pans { Pan, Weights, is_whole, total }
 import ./rivals { find_rival, is_rival }
 
@@ -47,7 +47,7 @@ pub type Riddle {
 
   // The key goes from the riddle to its answer by the three kinds of step, and nothing else.
   claim @boards.size == @steps.size + 1 and @boards[0] == @start
-  claim every index, step in @steps { @boards[index].after(step) == @boards[index + 1] }
+  claim every index, step in @steps { is_step(@boards[index], step, @boards[index + 1]) }
   claim @boards[@steps.size].answer() == @answer
 
 pub type Flaw =
@@ -72,7 +72,7 @@ pub fn Riddle.of(
   var boards: List<Board> = [start], board = start
   for done, step in steps {
     invariant boards.size == done + 1 and boards[0] == start and boards[done] == board
-    invariant every index in 0..done { boards[index].after(steps[index]) == boards[index + 1] }
+    invariant every index in 0..done { is_step(boards[index], steps[index], boards[index + 1]) }
     invariant every earlier in boards { fits(earlier, weights, none) }
     invariant board.measure == start.measure
     invariant every other: Weights {
