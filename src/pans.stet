@@ -131,6 +131,13 @@ pub fn Pan.count_if_only(self, thing: Thing) -> Int? {
 
 // Returns how many times `group` could be taken out of the pan, or 0 for an empty group.
 pub fn Pan.copies_of(self, group: Pan) -> Int {
+  claim every copies: Int {
+    if group != Pan.empty()
+        and every kind in 0..kind_count { copies * group.counts[kind] <= @counts[kind] } {
+      copies <= result
+    }
+  }
+
   var fewest: Int? = none
   for kind, count in group.counts {
     if count == 0 { continue }
@@ -142,6 +149,10 @@ pub fn Pan.copies_of(self, group: Pan) -> Int {
 }
 
 pub fn Pan.in_common_with(self, other: Pan) -> Pan {
+  claim every kind in 0..kind_count {
+    result.counts[kind] == min(@counts[kind], other.counts[kind])
+  }
+
   var counts = @counts
   for kind in 0..kind_count { counts[kind] = min(counts[kind], other.counts[kind]) }
   Pan { counts }

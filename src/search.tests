@@ -1,3 +1,4 @@
+import ./boards { Place, Side, Swap }
 import ./notation { board, pan }
 
 fn shortest(start: Board) -> List<Step>? { explain(start, 8, 20_000) }
