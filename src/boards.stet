@@ -31,6 +31,18 @@ pub spec fn is_answer(board: Board, weights: Weights, count: Int) -> Bool {
   total(board.asked, weights) == count * weights[Int(board.measure)]
 }
 
+spec fn holds_only(pan: Pan, thing: Thing) -> Bool {
+  every kind in 0..kind_count { kind == Int(thing) or pan.counts[kind] == 0 }
+}
+
+// Whether the measure is alone in the question's pan, or alone opposite what that pan holds.
+pub spec fn shows_answer(board: Board) -> Bool {
+  holds_only(board.asked, board.measure) or any scale in board.scales {
+    (scale.left == board.asked and holds_only(scale.right, board.measure))
+      or (scale.right == board.asked and holds_only(scale.left, board.measure))
+  }
+}
+
 // What the three steps mean, count by count. These share no code with `Board.after`.
 spec fn holds_something(pan: Pan) -> Bool {
   any kind in 0..kind_count { pan.counts[kind] > 0 }
@@ -67,6 +79,8 @@ spec fn differs_only_at(before: Board, changed: Size, after: Board) -> Bool {
 
 // Whether taking just the step that's named, and changing nothing else, leads to `after`.
 pub spec fn is_step(before: Board, step: Step, after: Board) -> Bool {
+  opaque
+
   if after.measure != before.measure or after.scales.size != before.scales.size { return false }
   match step {
     :remove(index, things) => {
@@ -242,6 +256,7 @@ pub fn Board.after(self, step: Step) -> Board? {
 
 // Returns the answer if it can be seen with no further step.
 pub fn Board.answer(self) -> Answer? {
+  claim (result is not none) == shows_answer(self)
   claim if result is some(answer) {
     every weights: Weights, ignored: Size? {
       if fits(self, weights, ignored) and (ignored is none or answer.scale != ignored) {

@@ -87,17 +87,12 @@ fn sharings_to_try(board: Board) -> List<Step> {
 
   var steps = List<Step>()
   for index, scale in board.scales {
-    invariant every step in steps { keeps_habits(board, step) }
     invariant every done in 0..index, groups in 2..=max_pieces {
       if is_tidy(board, done) { steps.has(:share(done, groups)) }
     }
 
     if not scale.left.in_common_with(scale.right).is_empty() { continue }
-    for groups in reverse 2..max_pieces + 1 {
-      invariant every more in groups..=max_pieces { steps.has(:share(index, more)) }
-
-      steps.push(:share(index, groups))
-    }
+    for groups in reverse 2..max_pieces + 1 { steps.push(:share(index, groups)) }
   }
 
   steps
@@ -139,9 +134,7 @@ fn swaps_to_try(board: Board) -> List<Swap> {
 
     :pan(source, side) = origin else continue
     if board.pan(origin).count(board.measure) > 0 { continue }
-    spec earlier = swaps
     for at, place in places {
-      invariant every swap in earlier { swaps.has(swap) }
       invariant every swap: Swap {
         if is_allowed(board, :swap(swap)) and swap.source == source and swap.side == side {
           if places[..at].has(swap.place) { swaps.has(swap) }

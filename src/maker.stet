@@ -31,7 +31,7 @@ spec fn fills(riddle: Riddle, order: Order) -> Bool {
 }
 
 // What to deal for a grade. Only the step count decides whether a deal has that grade.
-data Recipe { unknowns: Size, heaviest: Int, min_scales: Int, max_steps: Int }
+data Recipe { unknowns: Size, heaviest: Int, min_scales: Int, max_steps: Size }
 
 table recipe_for(grade: Grade) -> Recipe {
   :easy   => Recipe { unknowns: 2, heaviest: 7, min_scales: 2, max_steps: 3 }

@@ -72,7 +72,6 @@ pub fn Riddle.of(
   var boards: List<Board> = [start], board = start
   for done, step in steps {
     invariant boards.size == done + 1 and boards[0] == start and boards[done] == board
-    invariant every index in 0..done { is_step(boards[index], steps[index], boards[index + 1]) }
     invariant board.measure == start.measure
     invariant every other: Weights {
       if fits(start, other, distraction) {
