@@ -4,7 +4,7 @@ import ./boards { Board, Scale }
 import ./pans { Pan, Thing, Weights, kind_count }
 import ./riddles { Grade, Riddle, grade_for }
 import ./rivals
-import ./search
+import ./search { is_shortest_key }
 
 // What the teacher asks for. The same order always gives the same riddle.
 pub data Order { seed: Int, grade: Grade, fruit_only: Bool = false, distraction: Bool = false }
@@ -22,10 +22,11 @@ spec fn fills(riddle: Riddle, order: Order) -> Bool {
   has_grade = match order.grade {
     :easy => 2 <= step_count <= 3
     :medium => 4 <= step_count <= 5
-    :hard => 6 <= step_count
+    :hard => 6 <= step_count <= 7
   }
 
   has_grade
+    and is_shortest_key(riddle.start, riddle.steps)
     and riddle.grade() == order.grade
     and (riddle.distraction is not none) == order.distraction
 }

@@ -64,7 +64,9 @@ pub fn Riddle.of(
   steps: [Step],
   distraction: Size? = none,
 ) -> Riddle {
-  claim if succeeds { result.steps == steps and result.distraction == distraction }
+  claim if succeeds {
+    result.start == start and result.steps == steps and result.distraction == distraction
+  }
 
   if not pans.are_whole(weights) { fail Flaw.bad_weights }
   if not start.is_level(weights) { fail Flaw.not_level }
