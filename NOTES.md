@@ -8,6 +8,11 @@
 - **When is a scale needed?** It's taken to be needed if, without it, other whole-number weights
   would fit the rest and give another answer. So a scale that only saves steps is dropped, and so is
   one that a pupil could do without by trying whole numbers.
+- **Is reading off the answer a use of a scale?** It's taken not to be, for the first habit below.
+  So about 1 key in 200, such as medium-137, ends on a scale whose pans still have something in
+  common. Yet a removal has to take all that they have in common, and in about 1 riddle in 70, such
+  as medium-100, taking only a part would save a step. Changing either would change which riddle
+  some seeds give.
 
 ## Rules that must always hold
 1. Every scale that is drawn level has exactly equal totals, in the riddle and in the key.
@@ -20,8 +25,9 @@
 
 ## Other rules
 - The key keeps two habits, even where a trick would be shorter. What both pans of a scale have in
-  common is removed before that scale is used, and what the answer is measured in is never swapped
-  away. The grade counts the shortest key that keeps them.
+  common is removed, all at once, before any other step uses that scale, and what the answer is
+  measured in is never swapped away. The grade counts the shortest key that keeps them, and never
+  overfills a pan.
 - One step may remove several things, or swap several copies of one group. Reading off the answer
   isn't a step.
 - The question's scale is drawn tilted until its empty pan is filled.

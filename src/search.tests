@@ -40,6 +40,16 @@ test "never swaps a weight for fruit, though that would save a step" {
   expect shortest(start)?.size == 4
 }
 
+test "removes all that two pans have in common, though a part would save a step" {
+  start = board("2 pear + 5 = pear + 12", "pear + 3")
+  expect start.after(:remove(0, pan("pear + 2")))?.answer() is not none
+  expect shortest(start)?.size == 2
+}
+
+test "may read the answer off a scale whose pans have something in common" {
+  expect shortest(board("pear + 3 = 10", "pear + 3"))?.size == 0
+}
+
 fn is_natural(before: Board, step: Step) -> Bool {
   if step is :remove(_, _) { return true }
   if step is :swap(swap) and before.scales[swap.source].pan(swap.side).count(:unit) > 0 {

@@ -1,7 +1,7 @@
 #!/usr/bin/env python3
 """Checks the built program's pictures against the spec, from the SVG files alone.
 
-It counts what's drawn, and uses linear algebra where the program uses a search.
+It counts what's drawn, and uses linear algebra where the program searches for rival weights.
 Give it a number to try that many seeds of each kind of riddle.
 """
 import itertools
@@ -79,6 +79,58 @@ def step_between(before, after):
     raise AssertionError("not one of the three steps")
 
 
+def shows_answer(row, measure):
+    *scales, (asked, _) = row
+    opposite = [other for scale in scales for pan, other in (scale, scale[::-1]) if pan == asked]
+    return any(set(pan) == {measure} for pan in [asked, *opposite])
+
+
+def has_room(pan):
+    return sum(pan.values()) - pan["unit"] + bool(pan["unit"]) <= 12 and pan["unit"] <= 99
+
+
+def changes_to(index, row, measure):
+    """Yields what one step that keeps the habits in NOTES.md can make of the scale `row[index]`."""
+    left, right = scale = row[index]
+    if left & right:
+        yield left - right, right - left
+        return
+
+    for groups in range(2, 13):
+        if right and all(count % groups == 0 for pan in scale for count in pan.values()):
+            yield tuple(Counter({thing: pan[thing] // groups for thing in pan}) for pan in scale)
+
+    sources = [source for source in row[:index] + row[index + 1:-1] if not source[0] & source[1]]
+    for given, gained in sources + [source[::-1] for source in sources]:
+        for side, pan in enumerate(scale):
+            copies = 1
+            while measure not in given and not times(given, copies) - pan:
+                swapped = pan - times(given, copies) + times(gained, copies)
+                if has_room(swapped):
+                    yield (swapped, right) if side == 0 else (left, swapped)
+                copies += 1
+
+
+def rows_after(row, measure):
+    for index in range(len(row)):
+        for scale in changes_to(index, row, measure):
+            yield row[:index] + [scale] + row[index + 1:]
+
+
+def frozen(row):
+    return tuple(frozenset(pan.items()) for scale in row for pan in scale)
+
+
+def has_key_within(step_count, start, measure):
+    rows = [start]
+    for _ in range(step_count):
+        reached = (after for row in rows for after in rows_after(row, measure))
+        rows = {frozen(row): row for row in reached}.values()
+        if any(shows_answer(row, measure) for row in rows):
+            return True
+    return shows_answer(start, measure)
+
+
 def audit(grade, seed, flags):
     name = "".join([f"{grade}-{seed}", *flags])
     command = [os.environ["PROGRAM"], "--grade", grade, "--seed", str(seed), *flags]
@@ -106,6 +158,11 @@ def audit(grade, seed, flags):
         assert re.search(rf" {number}\. {step_between(rows[number - 1], rows[number])}", text)
     last = (rows[-1][-1][0], solved[1])
     assert last[0] == last[1] or last in rows[-1] or last[::-1] in rows[-1], "the key stops short"
+
+    [measure] = solved[1]
+    for before, after in zip(rows, rows[1:]):
+        assert after in rows_after(before, measure), "a step breaks a habit"
+    assert not has_key_within(len(rows) - 2, riddle, measure), "there's a shorter key"
 
 
 seed_count = int(sys.argv[1]) if len(sys.argv) > 1 else 10
