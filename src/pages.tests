@@ -1,5 +1,5 @@
 import ./maker { Order }
-import ./reading { Seen, scales_in }
+import ./reading { Seen, captions_in, scales_in }
 import ./riddles { Grade }
 
 // The scales that a picture of this board should show, with the question's last.
@@ -24,6 +24,20 @@ test "the key redraws every scale after each step, and ends with the question's 
   expect svg.count("'card changed'") == riddle.steps.size
   expect svg.count("'card source'") == riddle.steps.count(step => step is :swap(_))
   expect svg.contains(words.conclusion(riddle).action)
+}
+
+test "each row of the key has the words for the step that led to it" {
+  riddle = maker.make(Order { seed: each(0..5), grade: each(Grade.all) })
+  captions = captions_in(key_page(riddle, "name").replace("&#39;", "'"))
+  expect captions.size == riddle.steps.size + 3
+  expect captions[0].ends_with("{words.question(riddle.start)} {words.opening(riddle)}")
+  for index, step in riddle.steps {
+    said = words.caption(riddle.boards[index], step)
+    expect captions[index + 1] == "{index + 1}. {said.action} {said.reason}"
+  }
+
+  end = words.conclusion(riddle)
+  expect captions.last_items(2) == ["{end.action} {end.reason}", words.hidden_weights(riddle)]
 }
 
 test "only the key gives the distraction away" {

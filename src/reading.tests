@@ -38,3 +38,11 @@ pub fn scales_in(svg: Str) -> List<Seen> {
     Seen { left, right, lean: left_depth - right_depth }
   })
 }
+
+// Returns the words above each row of a key's scales, and then those below the last.
+pub fn captions_in(svg: Str) -> List<Text> {
+  svg.split_text(") scale(").map(section => {
+    after_cards = section.split_text("</g>").last() else panic("splitting leaves a part")
+    after_cards.split_text("<text ")[1..].map(text => between(text, ">", "<")).join(" ")
+  })
+}

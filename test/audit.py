@@ -2,6 +2,7 @@
 """Checks the built program's pictures against the spec, from the SVG files alone.
 
 It counts what's drawn, and uses linear algebra where the program searches for rival weights.
+Every word on the pages, and all that's printed, has to be true of those counts.
 Give it a number to try that many seeds of each kind of riddle.
 """
 import itertools
@@ -9,12 +10,19 @@ import os
 import re
 import subprocess
 import sys
-from collections import Counter
+from collections import Counter, namedtuple
 from fractions import Fraction
 from xml.etree import ElementTree
 
+import wording
+from wording import FRUIT, LETTERS, times
+
 SVG = "{http://www.w3.org/2000/svg}"
 STEP_COUNTS = {"easy": (2, 3), "medium": (4, 5), "hard": (6, 7)}
+NOTES = {"changed": "changed", "source": "used for the swap", "spare": "not needed"}
+
+# The words above some cards, and each card's scale, label and look. A scale is a pair of pans.
+Section = namedtuple("Section", "words scales labels looks")
 
 
 def read_pan(group):
@@ -25,20 +33,36 @@ def read_pan(group):
     return +pan
 
 
+def read_scale(group):
+    left, right = map(read_pan, group.iterfind(f"{SVG}g[@class='pan']"))
+    beam = group.find(SVG + "line")
+    assert (beam.get("y1") == beam.get("y2")) == bool(right), "only an empty pan tilts a scale"
+    return left, right
+
+
 def read_page(path):
-    """Returns the scales, as pairs of pans, and the page's text."""
-    root = ElementTree.parse(path).getroot()
-    scales = []
-    for group in root.iterfind(f".//{SVG}g[@class='scale']"):
-        left, right = map(read_pan, group.iterfind(f"{SVG}g[@class='pan']"))
-        beam = group.find(SVG + "line")
-        assert (beam.get("y1") == beam.get("y2")) == bool(right), "only an empty pan tilts a scale"
-        scales.append((left, right))
-    return scales, " ".join(text.text or "" for text in root.iter(SVG + "text"))
+    """Returns the page's sections, from the top."""
+    sections = []
+    for element in ElementTree.parse(path).getroot():
+        if element.tag == SVG + "text":
+            if not sections or sections[-1].scales:
+                sections.append(Section([], [], [], []))
+            sections[-1].words.append(element.text)
+        elif element.tag == SVG + "g":
+            for card in element.iter(SVG + "g"):
+                if card.find(SVG + "rect") is not None:
+                    read_card(card, sections[-1])
+    return [section._replace(words=" ".join(section.words)) for section in sections]
 
 
-def times(pan, copies):
-    return Counter({thing: count * copies for thing, count in pan.items()})
+def read_card(card, section):
+    [scale] = card.iterfind(f".//{SVG}g[@class='scale']")
+    label, note = (text.text for text in card.iterfind(SVG + "text"))
+    look = card.find(SVG + "rect").get("class").removeprefix("card ")
+    assert note == NOTES.get(look)
+    section.scales.append(read_scale(scale))
+    section.labels.append(label)
+    section.looks.append(look)
 
 
 def rank(scales):
@@ -56,27 +80,6 @@ def rank(scales):
 
 def implies(scales, conclusion):
     return rank(scales + [conclusion]) == rank(scales)
-
-
-def step_between(before, after):
-    """Returns a pattern for the caption of the one step that turns one row into the next."""
-    [index] = [index for index in range(len(before)) if before[index] != after[index]]
-    old, new = before[index], after[index]
-    name = "the question's pan" if index == len(before) - 1 else "scale " + "ABCDE"[index]
-    lost = old[0] - new[0]
-    if lost and all(new[side] + lost == old[side] for side in (0, 1)):
-        return f"Remove [^.]* from both pans of {name}"
-    for groups in range(2, 13):
-        if all(times(new[side], groups) == old[side] for side in (0, 1)):
-            return f"Share each pan of {name} into {groups} equal"
-
-    [side] = [side for side in (0, 1) if old[side] != new[side]]
-    for source in before[:index] + before[index + 1:-1]:
-        for (given, gained), copies in itertools.product((source, source[::-1]), range(1, 13)):
-            is_there = not times(given, copies) - old[side]
-            if is_there and old[side] - times(given, copies) + times(gained, copies) == new[side]:
-                return f"On (the {('left', 'right')[side]} pan of )?{name}, swap"
-    raise AssertionError("not one of the three steps")
 
 
 def shows_answer(row, measure):
@@ -131,38 +134,77 @@ def has_key_within(step_count, start, measure):
     return shows_answer(start, measure)
 
 
-def audit(grade, seed, flags):
-    name = "".join([f"{grade}-{seed}", *flags])
-    command = [os.environ["PROGRAM"], "--grade", grade, "--seed", str(seed), *flags]
-    subprocess.run(command, check=True, stdout=subprocess.DEVNULL, timeout=60)
-    riddle, _ = read_page(f"{name}-riddle.svg")
-    (*drawn, solved), text = read_page(f"{name}-key.svg")
-    *scales, (asked, empty) = riddle
-    assert len(scales) >= 2 and not empty and solved[0] == asked and len(solved[1]) == 1
-
-    listed = re.findall(r"(\w+) (\d+)", text.split("Hidden weights:")[1])
-    weights = {"unit": 1, **{fruit: int(weight) for fruit, weight in listed}}
+def check_key(rows, solved, weights):
     assert min(weights.values()) >= 1
-    for scale in drawn + [solved]:
+    for scale in sum(rows, [solved]):
         left, right = (sum(weights[thing] * count for thing, count in pan.items()) for pan in scale)
         assert left == right or not scale[1], "a level scale has unequal totals"
 
-    assert implies(scales, solved), "the scales don't determine the answer"
-    spare = ["ABCDE"[i] for i in range(len(scales)) if implies(scales[:i] + scales[i + 1:], solved)]
-    assert spare == re.findall(r"Scale (.) is a distraction", text)
-    assert len(spare) == flags.count("-d")
-
-    rows = [drawn[at:at + len(riddle)] for at in range(0, len(drawn), len(riddle))]
-    assert rows[0] == riddle and len(rows) - 1 in STEP_COUNTS[grade]
-    for number in range(1, len(rows)):
-        assert re.search(rf" {number}\. {step_between(rows[number - 1], rows[number])}", text)
-    last = (rows[-1][-1][0], solved[1])
-    assert last[0] == last[1] or last in rows[-1] or last[::-1] in rows[-1], "the key stops short"
-
     [measure] = solved[1]
     for before, after in zip(rows, rows[1:]):
-        assert after in rows_after(before, measure), "a step breaks a habit"
-    assert not has_key_within(len(rows) - 2, riddle, measure), "there's a shorter key"
+        assert after in rows_after(before, measure), "not a step that keeps the habits"
+    assert shows_answer(rows[-1], measure), "the key stops short"
+    assert not has_key_within(len(rows) - 2, rows[0], measure), "there's a shorter key"
+
+
+def check_captions(rows, end, spare):
+    """Checks each row's labels, marks and caption against the scales above and below it."""
+    letters = list(LETTERS[:len(rows[0].scales) - 1])
+    unmarked = ["spare" if letter in spare else "plain" for letter in letters] + ["question"]
+    assert rows[0].looks == unmarked
+    assert all(row.labels == letters + ["Question"] for row in rows)
+    for number, (before, row) in enumerate(zip(rows, rows[1:]), 1):
+        true = [
+            (f"{number}. {caption}", [marks.get(at, look) for at, look in enumerate(unmarked)])
+            for caption, marks in wording.steps_between(before.scales, row.scales)
+        ]
+        assert (row.words, row.looks) in true, f"{row.words} {row.looks} isn't one of {true}"
+
+    assert (end.labels, end.looks) == (["Question"], ["solved"])
+    assert end.words in wording.conclusions(rows[-1].scales, *end.scales), end.words
+
+
+def audit(grade, seed, flags):
+    name = "".join([f"{grade}-{seed}", *flags])
+    command = [os.environ["PROGRAM"], "--grade", grade, "--seed", str(seed), *flags]
+    printed = subprocess.run(command, check=True, capture_output=True, text=True, timeout=60).stdout
+    given, posed, foot = read_page(f"{name}-riddle.svg")
+    *rows, end, hidden = read_page(f"{name}-key.svg")
+    scales, [(asked, empty)], [solved] = given.scales, posed.scales, end.scales
+    [measure] = solved[1]
+    assert len(scales) >= 2 and not empty and solved[0] == asked
+    assert rows[0].scales == scales + posed.scales and len(rows) - 1 in STEP_COUNTS[grade]
+
+    weights = {fruit: int(weight) for fruit, weight in re.findall(r"(\w+) (\d+)", hidden.words)}
+    check_key([row.scales for row in rows], solved, {"unit": 1, **weights})
+
+    shown = sum(sum(scales, solved), Counter())
+    assert ("unit" in shown) == (measure == "unit") == ("-f" not in flags)
+    assert implies(scales, solved), "the scales don't determine the answer"
+    spare = [LETTERS[i] for i in range(len(scales)) if implies(scales[:i] + scales[i + 1:], solved)]
+    assert len(spare) == flags.count("-d")
+
+    # The pupil's page has these words and no others, so it gives nothing away.
+    question = wording.question(asked, measure)
+    premise = "These scales balance. Fruits of the same kind weigh the same."
+    assert given.words == f"Fruit on the Scales Name {premise}"
+    assert given.labels == list(LETTERS[:len(scales)]) and set(given.looks) == {"plain"}
+    assert (posed.words, posed.labels, foot.words) == (question, [None], f"Answer {name}")
+
+    grading = f"({grade}, {len(rows) - 1} steps)"
+    opening = "Every scale is needed."
+    if spare:
+        opening = f"Scale {spare[0]} is a distraction. It balances, but it isn't needed."
+    heading = f"Fruit on the Scales: the key Riddle {name} {grading}"
+    assert rows[0].words == f"{heading} {question} {opening}"
+    check_captions(rows, end, spare)
+    listed = ", ".join(f"{fruit} {weights[fruit]}" for fruit in FRUIT if fruit in shown)
+    assert hidden.words == f"Hidden weights: {listed}."
+
+    stated = [f"Scale {LETTERS[i]}: {wording.balance(*scale)}." for i, scale in enumerate(scales)]
+    key = [f"Key {grading}", opening, *(section.words for section in [*rows[1:], end, hidden])]
+    saved = f"Saved {name}-riddle.svg and {name}-key.svg."
+    assert printed.split() == " ".join([f"Riddle {name}", *stated, question, *key, saved]).split()
 
 
 seed_count = int(sys.argv[1]) if len(sys.argv) > 1 else 10
