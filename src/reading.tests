@@ -11,10 +11,25 @@ fn between(text: Str, open: Str, close: Str) -> Str {
 
 fn number(text: Str) -> Int { text.to_int() else panic("not a number") }
 
-// Returns what's on the pan, and how far down the page it is.
+fn position(piece: Str) -> (Int, Int) {
+  (number(between(piece, " x='", "'")), number(between(piece, " y='", "'")))
+}
+
+// A piece can't be counted if it's off the dish, or if one that's drawn later is in front of it.
+fn is_in_view(piece: Str, later: [Str]) -> Bool {
+  (x, y) = position(piece)
+  x.abs() <= 88 and y <= 0 and later.all(other => {
+    (other_x, other_y) = position(other)
+    (x - other_x).abs() >= 40 or (y - other_y).abs() >= 43
+  })
+}
+
+// Returns what can be seen on the pan, and how far down the page it is.
 fn read_pan(markup: Str) -> (Pan, Int) {
   var counts = [0; pans.kind_count]
-  for piece in markup.split_text("<use href='#")[1..] {
+  pieces = markup.split_text("<use href='#")[1..]
+  for index, piece in pieces {
+    if not is_in_view(piece, pieces[index + 1..]) { continue }
     thing = Thing.from_name(piece.cut('\'').0) else panic("no such thing")
     counts[Int(thing)] += if thing is :unit {
       number(between(piece[piece.find('/') else 0..], "'>", "<"))
