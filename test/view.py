@@ -1,0 +1,62 @@
+#!/usr/bin/env python3
+"""Draws the built program's pages in Chromium, where view.js checks what can be seen on them.
+
+Give it a number to try that many seeds of each kind of riddle.
+"""
+import html
+import itertools
+import os
+import re
+import shutil
+import subprocess
+import sys
+from base64 import b64encode
+from pathlib import Path
+
+from wording import FRUIT
+
+EXTREMES = [
+    ("hard", -2**63, ["-f", "-d"]),  # the longest name
+    ("hard", 21, ["-f", "-d"]),  # a pan of twelve pieces, and six scales in a row
+    ("hard", 2563, []),  # a caption of 115 letters, which is wrapped
+]
+
+
+def image(svg, attributes):
+    return f"<img {attributes} src='data:image/svg+xml;base64,{b64encode(svg.encode()).decode()}'>"
+
+
+def alone(thing, page):
+    """Returns a picture of one thing on a clear ground, 60 square, with its origin at (30, 55)."""
+    defs = re.search("<defs>.*</defs>", page, re.DOTALL)[0]
+    opening = "<svg xmlns='http://www.w3.org/2000/svg' viewBox='-30 -55 60 60'>"
+    return image(f"{opening}{defs}<use href='#{thing}'/></svg>", f"id='lone-{thing}'")
+
+
+browser = shutil.which("chromium") or shutil.which("chromium-browser")
+if not browser:
+    Path(os.environ["SKIP_FILE"]).write_text("Chromium isn't installed")
+    sys.exit()
+
+seeds = range(int(sys.argv[1]) if len(sys.argv) > 1 else 1)
+options = ([], ["-f"], ["-d"], ["-f", "-d"])
+grades = ("easy", "medium", "hard")
+for grade, seed, flags in [*itertools.product(grades, seeds, options), *EXTREMES]:
+    command = [os.environ["PROGRAM"], "--grade", grade, "--seed", str(seed), *flags]
+    subprocess.run(command, check=True, stdout=subprocess.DEVNULL, timeout=60)
+
+# Each page is there twice: as markup, to measure, and as an image, for its pixels.
+pages = {path.name: path.read_text() for path in sorted(Path().glob("*.svg"))}
+body = [alone(thing, next(iter(pages.values()))) for thing in [*FRUIT, "unit"]]
+body += [f"<section id='{name}'>{svg}{image(svg, '')}</section>" for name, svg in pages.items()]
+script = Path(__file__).with_name("view.js").read_text()
+Path("all.html").write_text(f"<!doctype html><body>{''.join(body)}<script>{script}</script>")
+
+# Chromium's sandbox can't run as root, and these pages are our own.
+sandbox = ["--no-sandbox"] if os.getuid() == 0 else []
+settings = ["--headless", "--disable-background-networking", "--user-data-dir=profile", *sandbox]
+command = [browser, *settings, "--dump-dom", "all.html"]
+shown = subprocess.run(command, check=True, capture_output=True, text=True, timeout=600).stdout
+report = re.search("<body><pre>(.*)</pre></body>", shown, re.DOTALL)
+assert report, "view.js didn't finish"
+assert report[1] == f"looked at {len(pages)} pages", html.unescape(report[1])
