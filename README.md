@@ -26,28 +26,43 @@ It exits with 1 if it can't save or print, and with 2 for a wrong option.
 
 ## How sure it is
 **Proved,** of every riddle before it's drawn or put into words:
+- Each row of the key follows from the one before by just the removal, sharing or swap that its step
+  names, with whole fruit that's really there. Putting that step into words is only tested.
 - No step can unbalance a level scale or change the weight in the question's pan, whatever the fruit
   weighs. So if the riddle's scales have equal totals, all of the key's do.
-- The scales determine the answer, without the distraction: any weights that fit them give the
-  answer on the key's last scale.
-- A pan only ever holds whole counts, and none is negative.
+- The scales determine the answer, without the distraction: any whole-number weights that fit them
+  give the answer on the key's last scale.
+- The key keeps the two habits in NOTES.md, and no shorter key keeps them without overfilling a pan.
+  That holds for every grade and option.
+- A pan only ever holds whole counts, and none is negative. It has at most 12 pieces, and its
+  numbered weight is at most 99.
+
+**Proved,** of how a pan's pile is laid out:
+- Each piece is listed once, and has a place over the dish that's 40 across or 43 up from any other.
+  That the fruit's pictures fit that room, and that the SVG puts them there, is only tested.
 
 **Checked on every run,** and proved never to be skipped:
 - The hidden weights are positive whole numbers, and the riddle's scales have equal totals.
-- Each row of the key follows from the one before by a single step, and the last shows the answer.
+- The key's last row shows the answer.
 - Every scale but the distraction is needed. For each, the program finds whole-number weights that
   fit all of the others and give a different answer.
-- The step count is that of the grade that was asked for (for hard, that it's at least 6), and there's
-  a distraction only and always when one was asked for.
+- The key has 2 or 3 steps if easy was asked for, 4 or 5 if medium, and 6 or 7 if hard. There's a
+  distraction only and always when one was asked for.
 
-**Only tested:**
-- That each step does just what its name says, and a swap takes only fruit that's there.
+**Only tested,** on sample riddles:
 - That the pictures and the words match the riddle. test/audit.py counts the fruit in the SVG files,
-  and checks the rules again from those counts alone.
-- That no shorter key keeps the two habits in NOTES.md, and that a hard key has at most 7 steps.
+  and checks the rules again from those counts alone, with a search of its own for a shorter key.
+  Every word on the pages, and all that's printed, has to be true of those counts.
+- That a pupil can see it all. test/view.py draws the pages in Chromium, and checks that no piece is
+  hidden or off its pan, and that no card or line covers another or leaves the page. It's skipped
+  where Chromium isn't installed.
+- That a fruit-only riddle has no numbered weight, that larger fruit is heavier, and that a
+  distraction has a fruit of its own.
+- That a seed always gives the same riddle, and that its two files are saved.
 - That a riddle is always found. The program deals scales at random until one suits.
 
 ## The code
 In src/, pans and boards have the arithmetic and the three steps. maker deals the scales, rivals
-drops the spare ones, search finds the key, and riddles holds the rules that the result has to keep.
-words, drawing and pages present it, with the fruit and the colors in art/.
+drops the spare ones, habits lists the steps to try, search finds the key, and riddles holds the
+rules that the result has to keep. words, drawing and pages present it, with the fruit and the
+colors in art/.
