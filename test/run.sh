@@ -14,3 +14,10 @@ done
 
 diff -r class/monday class/tuesday
 "$PROGRAM" --help | grep -q usage
+
+# The folder may be a link to another place, as one to a shared drive is.
+mkdir home drive
+ln -s ../drive home/Shared
+(cd home && "$PROGRAM" --seed 7 --out Shared > /dev/null)
+test -s drive/easy-7-riddle.svg
+test -s drive/easy-7-key.svg
