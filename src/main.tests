@@ -1,5 +1,6 @@
 // These tests run the real main on a simulated machine.
-import server/scenarios { check_concurrent, read_file, run_command, write_file }
+import file_details
+import server/scenarios { check_concurrent, main_host, read_file, run_command, write_file }
 
 fn with_tool(scene: fn()) { scenarios.run(main, autostart: false, scene) }
 
@@ -35,6 +36,42 @@ test "saves the pictures here, or in a folder that it makes" with scenarios {
       page = read_file("easy-7-{kind}.svg") else panic("not saved")
       expect page.starts_with("<svg ") and page.contains("Answer:") == (kind == "key")
       expect read_file("class/monday/easy-7-{kind}.svg") == page
+    }
+  })
+}
+
+fn make_link(at: Path, target: Path) {
+  main_host().edit_disk(disk => {
+    with Fs, Disk, FileInfo, FileControl = edit disk { file_details.make_symlink(target, at) }
+  })
+}
+
+test "the pictures go wherever the folder's name leads" with scenarios {
+  with_tool(() => {
+    write_file("class/notes", "")
+    write_file("/drive/notes", "")
+    make_link("near", "/here/class")
+    make_link("far", "/drive")
+    make_link("class/far", "/drive")
+    make_link("/drive/back", "/here/class")
+    (name, folder) = each(
+      (".", "/here"),
+      ("..", ""),
+      ("class", "/here/class"),
+      ("/drive", "/drive"),
+      ("near", "/here/class"),
+      ("far", "/drive"),
+      ("class/far", "/drive"),
+      ("/here/far", "/drive"),
+      ("/drive/back", "/here/class"),
+      ("far/back", "/here/class"),
+    )
+
+    below = each("", "/", "/new", "/new/week")
+    run = run_command("--seed 7 --out {name}{below}")
+    expect run.exit_code == 0 and run.stderr == ""
+    for kind in ["riddle", "key"] {
+      expect read_file("{folder}{below}/easy-7-{kind}.svg") is not none
     }
   })
 }
