@@ -25,18 +25,22 @@ Options is cli.Cli {
 // A seed that's chosen for the teacher is short enough to copy from a printed page.
 const random_seed_count = 1_000_000
 
-fn run(order: Order, folder: Path) {
+fn picture_path(out: cli.File?, name: Str) -> Path {
+  if out is some(folder) { "{folder.path()}/{name}.svg" } else { "./{name}.svg" }
+}
+
+fn run(order: Order, out: cli.File?) {
   riddle = maker.make(order)
   name = order.name()
-  riddle_file = "{name}-riddle.svg"
-  key_file = "{name}-key.svg"
+  riddle_name = "{name}-riddle"
+  key_name = "{name}-key"
+  if out is some(folder) { io.make_folders(folder.path()) }
 
   // The key comes first, so that a run that's cut short leaves no riddle without one.
-  io.make_folders(folder)
-  io.save("{folder}/{key_file}", pages.key_page(riddle, name))
-  io.save("{folder}/{riddle_file}", pages.riddle_page(riddle, name))
+  io.save(picture_path(out, key_name), pages.key_page(riddle, name))
+  io.save(picture_path(out, riddle_name), pages.riddle_page(riddle, name))
   io.write_stdout(
-    "Riddle {name}\n{words.transcript(riddle)}\nSaved {riddle_file} and {key_file}.\n"
+    "Riddle {name}\n{words.transcript(riddle)}\nSaved {riddle_name}.svg and {key_name}.svg.\n"
   )
 }
 
@@ -49,7 +53,6 @@ fn main() -> u8 {
     distraction: options.distraction,
   }
 
-  folder: Path = if options.out is some(out) { out.path() } else { "." }
-  run(order, folder) catch e { return io.report(1, "fruit-scales: {e}") }
+  run(order, options.out) catch e { return io.report(1, "fruit-scales: {e}") }
   0
 }

@@ -76,6 +76,15 @@ test "the pictures go wherever the folder's name leads" with scenarios {
   })
 }
 
+test "a link in a picture's place can't be used to overwrite another file" with scenarios {
+  with_tool(() => {
+    write_file("marks.svg", "kept")
+    make_link("./easy-7-{each("riddle", "key")}.svg", "marks.svg")
+    expect run_command(each("--seed 7", "--seed 7 --out .")).exit_code == 1
+    expect read_file("marks.svg") == "kept"
+  })
+}
+
 test "says so if it can't save" with scenarios {
   with_tool(() => {
     write_file("taken", "")
