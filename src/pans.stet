@@ -25,8 +25,8 @@ pub type Counts = [Int; kind_count]
 pub type Weights = [Int; kind_count]
 
 pub type Pan { pub readonly counts: [u8; kind_count] }
-  // Every pan can be drawn in full.
-  claim pieces_in(@counts) <= max_pieces and @counts[Int(Thing.unit)] <= max_units
+  // Every pan can be drawn in full. The room is the picture's, whatever limits the code uses.
+  claim pieces_in(@counts) <= 12 and @counts[Int(Thing.unit)] <= 99
 
 // Each fruit is a piece, and so is the one weight that stands for all of the units.
 pub spec fn pieces_in(counts: [u8; kind_count]) -> Int {
