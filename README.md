@@ -16,8 +16,8 @@ teacher. Open them in a browser to print them. It also prints the riddle and its
 
 | Option | What it does |
 |-|-|
-| `-g`, `--grade` | `easy` takes 2 or 3 steps, `medium` 4 or 5, and `hard` 6 or 7. The default is `easy`. |
-| `-s`, `--seed N` | Chooses the riddle. Each page carries its grade, seed and options, as in hard-7-f-d, so it can be made again. |
+| `-g`, `--grade` | `easy` takes 2 or 3 steps, `medium` 4 or 5, and `hard` 6 or 7. The default is `easy`. These are the key's steps, and a pupil may find a shortcut (see NOTES.md). |
+| `-s`, `--seed N` | Chooses the riddle. Each page carries its grade, seed and options, as in hard-7-f-d, so it can be made again. With other options, the same seed gives a different riddle. |
 | `-f`, `--fruit-only` | Uses no numbered weights, and asks "How many strawberries balance 1 pear?" in place of "What weight balances 1 pear?" |
 | `-d`, `--distraction` | Adds one scale that balances but isn't needed. The key says which. |
 | `-o`, `--out FOLDER` | Saves the pictures there, and not in the current folder. |
@@ -38,8 +38,8 @@ It exits with 1 if it can't save or print, and with 2 for a wrong option.
   numbered weight is at most 99.
 
 **Proved,** of how a pan's pile is laid out:
-- Each piece is listed once, and has a place over the dish that's 40 across or 43 up from any other.
-  That the fruit's pictures fit that room, and that the SVG puts them there, is only tested.
+- Each piece is listed once, and there's a separate place over the dish for each. That the fruit's
+  pictures fit those places, and that the SVG puts them there, is only tested.
 
 **Checked on every run,** and proved never to be skipped:
 - The hidden weights are positive whole numbers, and the riddle's scales have equal totals.
@@ -56,9 +56,10 @@ It exits with 1 if it can't save or print, and with 2 for a wrong option.
 - That a pupil can see it all. test/view.py draws the pages in Chromium, and checks that no piece is
   hidden or off its pan, and that no card or line covers another or leaves the page. It's skipped
   where Chromium isn't installed.
-- That a fruit-only riddle has no numbered weight, that larger fruit is heavier, and that a
-  distraction has a fruit of its own.
-- That a seed always gives the same riddle, and that its two files are saved.
+- That a riddle has two to five scales, that a fruit-only one has no numbered weight, that larger
+  fruit is heavier, and that a distraction has a fruit of its own.
+- That the options are read rightly, that a seed always gives the same riddle, and that its two
+  files are saved in the folder that was named.
 - That a riddle is always found. The program deals scales at random until one suits.
 
 ## The code
