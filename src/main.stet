@@ -45,6 +45,11 @@ fn run(order: Order, out: cli.File?) {
 }
 
 fn main() -> u8 {
+  // Only `write_stdout` can say that its output was lost. cli would print by `Console.line`.
+  claim never uses Console except [io.write_stdout, cli.read, cli.report]
+  claim Console.line never called
+  claim if io.write_stdout failed _ { result == 1 }
+
   options = cli.read<Options>("fruit-scales") catch e { return cli.report(e) }
   order = Order {
     seed: options.seed else Random.below(random_seed_count),

@@ -21,8 +21,3 @@ ln -s ../drive home/Shared
 (cd home && "$PROGRAM" --seed 7 --out Shared > /dev/null)
 test -s drive/easy-7-riddle.svg
 test -s drive/easy-7-key.svg
-
-# It exits with 1 if it can't print.
-status=0
-"$PROGRAM" --help > /dev/full || status=$?
-test $status = 1
