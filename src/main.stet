@@ -44,13 +44,24 @@ fn run(order: Order, out: cli.File?) {
   )
 }
 
+fn help_or_refuse(stop: cli.Error) -> u8 {
+  if stop.reason is not :help { return cli.report(stop) }
+  io.write_stdout(stop.help.map(line => "{line}\n").join("")) catch e { return report_failure(e) }
+  0
+}
+
+fn report_failure(failure: io.Error) -> u8 { io.report(1, "fruit-scales: {failure}") }
+
 fn main() -> u8 {
   // Only `write_stdout` can say that its output was lost. cli would print by `Console.line`.
   claim never uses Console except [io.write_stdout, cli.read, cli.report]
   claim Console.line never called
   claim if io.write_stdout failed _ { result == 1 }
 
-  options = cli.read<Options>("fruit-scales") catch e { return cli.report(e) }
+  options = cli.read<Options>("fruit-scales", prints_help: false) catch e {
+    return help_or_refuse(e)
+  }
+
   order = Order {
     seed: options.seed else Random.below(random_seed_count),
     grade: options.grade,
@@ -58,6 +69,6 @@ fn main() -> u8 {
     distraction: options.distraction,
   }
 
-  run(order, options.out) catch e { return io.report(1, "fruit-scales: {e}") }
+  run(order, options.out) catch e { return report_failure(e) }
   0
 }
