@@ -1,5 +1,5 @@
 import ./maker { Order }
-import ./reading { Seen, captions_in, scales_in }
+import ./reading { Seen, captions_in, headings_in, scales_in }
 import ./riddles { Grade }
 
 // The scales that a picture of this board should show, with the question's last.
@@ -46,4 +46,12 @@ test "only the key gives the distraction away" {
   expect scales_in(svg) == expected(riddle.start)
   expect svg.count("'card plain'") == riddle.start.scales.size and not svg.contains("needed")
   expect key_page(riddle, "name").count("'card spare'") == riddle.boards.size
+}
+
+// test/view.py measures the real letters, but only where there's a browser. A caption's bold type
+// is 24 high, and a letter is taken to be two thirds as wide. The margins leave 1,540.
+test "a long caption is wrapped to stay inside the side margins" {
+  riddle = maker.make(Order { seed: 2563, grade: :hard })
+  expect words.caption(riddle.boards[2], riddle.steps[2]).action.size * 16 > 1540
+  for heading in headings_in(key_page(riddle, "name")) { expect heading.size * 16 <= 1540 }
 }

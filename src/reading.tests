@@ -61,3 +61,8 @@ pub fn captions_in(svg: Str) -> List<Text> {
     after_cards.split_text("<text ")[1..].map(text => between(text, ">", "<")).join(" ")
   })
 }
+
+// Returns each line that's in a caption's bold type.
+pub fn headings_in(svg: Str) -> List<Text> {
+  svg.split_text("<text class='heading'")[1..].map(text => between(text, ">", "<"))
+}

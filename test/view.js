@@ -1,5 +1,6 @@
 // Runs in the page that view.py makes, and replaces it with a list of what can't be seen properly.
 const faults = []
+const margin = 40
 let fullestPan = 0, longestRow = 0
 
 const all = (parent, selector) => [...parent.querySelectorAll(selector)]
@@ -87,6 +88,12 @@ function checkPage(section) {
   const frames = all(svg, '.card'), lines = all(svg, ':scope > text')
   const blocks = [...frames, ...lines].map(box)
   expect(blocks.every(block => isWithin(block, box(svg))), 'something runs off the page')
+  for (const text of lines) {
+    const start = text.getStartPositionOfChar(0), end = text.getEndPositionOfChar(text.getNumberOfChars() - 1)
+    const isInside = Math.round(start.x) >= margin && Math.round(end.x) <= width - margin
+    expect(isInside, `"${text.textContent}" runs into a side margin`)
+  }
+
   expect(!pairs(blocks).some(([a, b]) => overlaps(a, b)), 'a card or a line covers another')
   for (const text of [...lines, ...all(svg, '.heading, .mystery')].filter(one => one.textContent)) {
     const inked = share(pixels(box(text), paintPage), ({ color }) => color[1] < 200)
