@@ -1,7 +1,8 @@
 // A finished riddle. Whatever proposes one, it has to pass through `Riddle.of`, so everything
 // that's printed or drawn keeps the rules below.
 import ./boards { Answer, Board, Scale, Step, balances, fits, is_answer, is_step }
-import ./pans { Pan, Weights, is_whole, total }
+import ./leeway { is_open }
+import ./pans { Pan, Thing, Weights, is_whole, total }
 import ./rivals { find_rival, is_rival }
 
 pub type Grade = easy | medium | hard
@@ -105,3 +106,12 @@ pub fn Riddle.of(
 }
 
 pub fn Riddle.grade(self) -> Grade { grade_for(@steps.size) }
+
+// Lists the fruit whose weight the scales don't fix, from light to heavy.
+pub fn Riddle.open_fruit(self) -> List<Thing> {
+  claim every fruit: Thing {
+    result.has(fruit) == (@start.fruit().has(fruit) and is_open(@start, @weights, fruit))
+  }
+
+  @start.fruit().filter(fruit => leeway.find_other_weights(@start, @weights, fruit) is not none)
+}
