@@ -1,6 +1,8 @@
 // These tests run the real main on a simulated machine.
 import file_details
-import server/scenarios { check_concurrent, main_host, read_file, run_command, write_file }
+import server/scenarios {
+  CommandResult, check_concurrent, main_host, read_file, run_command, write_file,
+}
 
 fn with_tool(scene: fn()) { scenarios.run(main, autostart: false, scene) }
 
@@ -111,4 +113,156 @@ test "there's a distraction only if the teacher asks for one" with scenarios {
 test "two runs can save to one folder at once" (is_same_riddle: Bool) with scenarios {
   seed = if is_same_riddle { 7 } else { 8 }
   with_tool(() => check_concurrent("--seed 7 --out class", "--seed {seed} --out class"))
+}
+
+fn expect_printed(arguments: Str, stdout: Str) {
+  with_tool(() => { expect run_command(arguments) == CommandResult { stdout } })
+}
+
+test "a fruit that's only ever removed is open" with scenarios {
+  expect_printed(
+    "--grade medium --seed 13",
+    """
+      Riddle medium-13
+      Scale A: 1 strawberry, 1 lemon and a weight of 8 balance 1 lemon and 1 apple.
+      Scale B: 3 apples balance 2 strawberries and a weight of 26.
+      What weight balances 1 strawberry and 1 apple?
+
+      Key (medium, 5 steps)
+      Every scale is needed.
+      1. Remove 1 lemon from both pans of scale A.
+         Both pans lose the same, so they still balance.
+      2. On the left pan of scale B, swap 3 apples for 3 strawberries and a weight of 24.
+         Scale A shows that 1 apple balances 1 strawberry and a weight of 8.
+      3. Remove 2 strawberries and a weight of 24 from both pans of scale B.
+         Both pans lose the same, so they still balance.
+      4. On the question's pan, swap 1 apple for 1 strawberry and a weight of 8.
+         Scale A shows that 1 apple balances 1 strawberry and a weight of 8.
+      5. On the question's pan, swap 2 strawberries for a weight of 4.
+         Scale B shows that 1 strawberry balances a weight of 2.
+      Answer: 1 strawberry and 1 apple balance a weight of 12.
+         The question's pan now holds a weight of 12, and its weight hasn't changed.
+      Hidden weights: strawberry 2, lemon 4, apple 10.
+      Other weights would also fit for: lemon. The answer stays the same.
+
+      Saved medium-13-riddle.svg and medium-13-key.svg.
+
+      """,
+  )
+}
+
+test "every fruit may be open, though the answer isn't" with scenarios {
+  expect_printed(
+    "--grade medium --seed 2",
+    """
+      Riddle medium-2
+      Scale A: 3 lemons and 1 apple balance 1 apple and 1 pear.
+      Scale B: 2 apples and 1 pear balance 1 lemon and a weight of 20.
+      What weight balances 1 lemon and 1 apple?
+
+      Key (medium, 4 steps)
+      Every scale is needed.
+      1. Remove 1 apple from both pans of scale A.
+         Both pans lose the same, so they still balance.
+      2. On the left pan of scale B, swap 1 pear for 3 lemons.
+         Scale A shows that 1 pear balances 3 lemons.
+      3. Remove 1 lemon from both pans of scale B.
+         Both pans lose the same, so they still balance.
+      4. Share each pan of scale B into 2 equal groups, and keep one.
+         One group on the left balances one group on the right.
+      Answer: 1 lemon and 1 apple balance a weight of 10.
+         Scale B now shows this.
+      Hidden weights: lemon 3, apple 7, pear 9.
+      Other weights would also fit for: lemon, apple, pear. The answer stays the same.
+
+      Saved medium-2-riddle.svg and medium-2-key.svg.
+
+      """,
+  )
+}
+
+test "a fruit-only riddle may have an open fruit" with scenarios {
+  expect_printed(
+    "--grade medium --seed 3 --fruit-only",
+    """
+      Riddle medium-3-f
+      Scale A: 5 strawberries and 3 pineapples balance 3 pineapples and 1 watermelon.
+      Scale B: 6 strawberries and 2 apples balance 2 watermelons.
+      How many strawberries balance 1 apple?
+
+      Key (medium, 4 steps)
+      Every scale is needed.
+      1. Remove 3 pineapples from both pans of scale A.
+         Both pans lose the same, so they still balance.
+      2. Share each pan of scale B into 2 equal groups, and keep one.
+         One group on the left balances one group on the right.
+      3. On the right pan of scale B, swap 1 watermelon for 5 strawberries.
+         Scale A shows that 1 watermelon balances 5 strawberries.
+      4. Remove 3 strawberries from both pans of scale B.
+         Both pans lose the same, so they still balance.
+      Answer: 1 apple balances 2 strawberries.
+         Scale B now shows this.
+      Hidden weights, in strawberries: strawberry 1, apple 2, pineapple 4, watermelon 5.
+      Other weights would also fit for: pineapple. The answer stays the same.
+
+      Saved medium-3-f-riddle.svg and medium-3-f-key.svg.
+
+      """,
+  )
+}
+
+test "a distraction's fruit may be open" with scenarios {
+  expect_printed(
+    "--grade medium --seed 1 --distraction",
+    """
+      Riddle medium-1-d
+      Scale A: 1 pineapple and a weight of 10 balance 3 apples.
+      Scale B: 2 apples and 1 watermelon balance 1 watermelon and a weight of 12.
+      Scale C: 1 pineapple and a weight of 6 balance 1 lemon and 1 watermelon.
+      What weight balances 1 pineapple?
+
+      Key (medium, 4 steps)
+      Scale C is a distraction. It balances, but it isn't needed.
+      1. Remove 1 watermelon from both pans of scale B.
+         Both pans lose the same, so they still balance.
+      2. Share each pan of scale B into 2 equal groups, and keep one.
+         One group on the left balances one group on the right.
+      3. On the right pan of scale A, swap 3 apples for a weight of 18.
+         Scale B shows that 1 apple balances a weight of 6.
+      4. Remove a weight of 10 from both pans of scale A.
+         Both pans lose the same, so they still balance.
+      Answer: 1 pineapple balances a weight of 8.
+         Scale A now shows this.
+      Hidden weights: lemon 5, apple 6, pineapple 8, watermelon 9.
+      Other weights would also fit for: lemon, watermelon. The answer stays the same.
+
+      Saved medium-1-d-riddle.svg and medium-1-d-key.svg.
+
+      """,
+  )
+}
+
+test "a fruit-only riddle's weights are counted in its lightest fruit" with scenarios {
+  expect_printed(
+    "--seed 1 --fruit-only",
+    """
+      Riddle easy-1-f
+      Scale A: 3 lemons balance 2 strawberries and 1 pear.
+      Scale B: 2 lemons balance 1 pear.
+      How many strawberries balance 1 lemon?
+
+      Key (easy, 2 steps)
+      Every scale is needed.
+      1. On the left pan of scale A, swap 2 lemons for 1 pear.
+         Scale B shows that 2 lemons balance 1 pear.
+      2. Remove 1 pear from both pans of scale A.
+         Both pans lose the same, so they still balance.
+      Answer: 1 lemon balances 2 strawberries.
+         Scale A now shows this.
+      Hidden weights, in strawberries: strawberry 1, lemon 2, pear 4.
+
+      Saved easy-1-f-riddle.svg and easy-1-f-key.svg.
+
+      """,
+  )
 }

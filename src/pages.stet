@@ -171,6 +171,10 @@ pub fn key_page(riddle: Riddle, name: Str) -> Text {
   key.add_caption(words.conclusion(riddle))
   solved = Card { label: "Question", look: :solved, picture: drawing.level_scale(riddle.solved) }
   key.add_cards([solved], card_height([riddle.solved.left, riddle.solved.right]))
-  key.body.push(line("quiet end", width - margin, key.y, words.hidden_weights(riddle)))
+  for text in words.hidden_weights(riddle) {
+    key.y += 30
+    key.body.push(line("quiet", margin, key.y, text))
+  }
+
   page("{title}: the key", width, key.y + margin, key.body)
 }

@@ -37,7 +37,8 @@ test "each row of the key has the words for the step that led to it" {
   }
 
   end = words.conclusion(riddle)
-  expect captions.last_items(2) == ["{end.action} {end.reason}", words.hidden_weights(riddle)]
+  expect captions.last_items(2)
+    == ["{end.action} {end.reason}", words.hidden_weights(riddle).join(" ")]
 }
 
 test "only the key gives the distraction away" {

@@ -81,9 +81,16 @@ pub fn grading(riddle: Riddle) -> Text {
   "{riddle.grade().name}, {riddle.steps.size.with_noun("step", "steps")}"
 }
 
-pub fn hidden_weights(riddle: Riddle) -> Text {
+// Returns a line that lists them, and another if the scales leave any of them open.
+pub fn hidden_weights(riddle: Riddle) -> List<Text> {
+  measure = riddle.start.measure
+  counted_in = if measure is :unit { "" } else { ", in {measure.plural}" }
   weights = riddle.start.fruit().map(fruit => "{fruit.name} {riddle.weights[Int(fruit)]}")
-  "Hidden weights: {weights.join(", ")}."
+  listed = "Hidden weights{counted_in}: {weights.join(", ")}."
+
+  open = riddle.open_fruit().map(fruit => fruit.name)
+  if open.is_empty() { return [listed] }
+  [listed, "Other weights would also fit for: {open.join(", ")}. The answer stays the same."]
 }
 
 pub fn transcript(riddle: Riddle) -> Text {
@@ -99,5 +106,5 @@ pub fn transcript(riddle: Riddle) -> Text {
   }
 
   end = conclusion(riddle)
-  text + "{end.action}\n   {end.reason}\n{hidden_weights(riddle)}\n"
+  text + "{end.action}\n   {end.reason}\n{hidden_weights(riddle).join("\n")}\n"
 }

@@ -198,8 +198,12 @@ def audit(grade, seed, flags):
     heading = f"Fruit on the Scales: the key Riddle {name} {grading}"
     assert rows[0].words == f"{heading} {question} {opening}"
     check_captions(rows, end, spare)
-    listed = ", ".join(f"{fruit} {weights[fruit]}" for fruit in FRUIT if fruit in shown)
-    assert hidden.words == f"Hidden weights: {listed}."
+
+    listed = {fruit: weights[fruit] for fruit in FRUIT if fruit in shown}
+    assert measure == "unit" or listed[measure] == 1
+    as_listed = {fruit: (Counter([fruit]), Counter({measure: listed[fruit]})) for fruit in listed}
+    open_fruit = [fruit for fruit in listed if not implies(scales, as_listed[fruit])]
+    assert hidden.words == wording.hidden_weights(listed, measure, open_fruit)
 
     stated = [f"Scale {LETTERS[i]}: {wording.balance(*scale)}." for i, scale in enumerate(scales)]
     key = [f"Key {grading}", opening, *(section.words for section in [*rows[1:], end, hidden])]

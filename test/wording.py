@@ -70,3 +70,10 @@ def conclusions(row, solved):
             yield f"{answer} Scale {letter} now shows this."
         elif (held, solved[1]) in (scale, scale[::-1]):
             yield f"{answer} {swapped}, and scale {letter} shows what balances that."
+
+
+def hidden_weights(weights, measure, open_fruit):
+    opening = "Hidden weights" if measure == "unit" else f"Hidden weights, in {plural(measure)}"
+    listed = ", ".join(f"{fruit} {weight}" for fruit, weight in weights.items())
+    others = f" Other weights would also fit for: {', '.join(open_fruit)}. The answer stays the same."
+    return f"{opening}: {listed}.{others if open_fruit else ''}"
