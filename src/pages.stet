@@ -102,7 +102,7 @@ pub fn riddle_page(riddle: Riddle, name: Str) -> Text {
   page(title, width, y + 50 + margin, body)
 }
 
-// The key's rows are drawn smaller if they have more cards than this.
+// With more cards in a row than this, the key would print too small.
 const key_columns = 3
 
 // How many letters surely fit across the key, in its boldest type.
@@ -124,20 +124,21 @@ fn Key.add_caption(edit self, caption: Caption) {
 }
 
 fn Key.add_cards(edit self, cards: [Card], height: Int) {
-  var row = List<Html>()
-  for column, card in cards { row.push(placed(card, card_x(column) - margin, 0, height)) }
+  for index, card in cards {
+    column = index % key_columns
+    if column == 0 and index > 0 { @y += height + gap }
+    @body.push(placed(card, card_x(column), @y, height))
+  }
 
-  room = page_width(key_columns) - 2 * margin
-  width = max(page_width(cards.size) - 2 * margin, room)
-  zoom = F64(room) / F64(width)
-  @body.push("<g transform='translate({margin} {@y}) scale({zoom.to_fixed(4)})'>\n{row}</g>\n")
-  @y += height * room / width
+  @y += height
 }
 
-// Draws every scale, and marks those that took part in the step that led here.
+// Draws the scales, and marks those that took part in the step that led here. Only the opening,
+// which has no step, shows the distraction.
 fn Key.add_board(edit self, board: Board, step: Step?, distraction: Size?) {
-  var cards = List<Card>()
+  var cards = List<Card>(), shown: List<Pan> = [board.asked]
   for index, scale in board.scales {
+    if index == distraction and step is not none { continue }
     look: Look = match step {
       some(taken) if taken.target() == index => :changed
       some(taken) if taken.source() == index => :source
@@ -145,11 +146,12 @@ fn Key.add_board(edit self, board: Board, step: Step?, distraction: Size?) {
     }
 
     cards.push(Card { label: words.letter(index), look, picture: drawing.level_scale(scale) })
+    shown.extend([scale.left, scale.right])
   }
 
   look: Look = if step is some(taken) and taken.target() is none { :changed } else { :question }
   cards.push(Card { label: "Question", look, picture: drawing.question_scale(board.asked) })
-  @add_cards(cards, card_height(loads(board)))
+  @add_cards(cards, card_height(shown))
 }
 
 // The teacher's page, which redraws the scales after each step.

@@ -46,7 +46,20 @@ test "only the key gives the distraction away" {
   svg = riddle_page(riddle, "name")
   expect scales_in(svg) == expected(riddle.start)
   expect svg.count("'card plain'") == riddle.start.scales.size and not svg.contains("needed")
-  expect key_page(riddle, "name").count("'card spare'") == riddle.boards.size
+  expect key_page(riddle, "name").count("'card spare'") == 1
+}
+
+test "the steps redraw every scale but the distraction" {
+  riddle = maker.make(Order { seed: each(0..5), grade: each(Grade.all), distraction: true })
+  spare = riddle.distraction else panic("no distraction")
+  var shown = expected(riddle.start)
+  for board in riddle.boards[1..] {
+    var redrawn = expected(board)
+    _ = redrawn.remove(spare)
+    shown.append(redrawn)
+  }
+
+  expect scales_in(key_page(riddle, "name"))[..shown.size] == shown
 }
 
 // test/view.py measures the real letters, but only where there's a browser. A caption's bold type

@@ -54,12 +54,14 @@ pub fn scales_in(svg: Str) -> List<Seen> {
   })
 }
 
-// Returns the words above each row of a key's scales, and then those below the last.
+// Returns the words above each of a key's pictures, and then those below the last.
 pub fn captions_in(svg: Str) -> List<Text> {
-  svg.split_text(") scale(").map(section => {
-    after_cards = section.split_text("</g>").last() else panic("splitting leaves a part")
-    after_cards.split_text("<text ")[1..].map(text => between(text, ">", "<")).join(" ")
+  captions = svg.split_text("<rect class='card ").map(section => {
+    after_card = section.split_text("</g>").last() else panic("splitting leaves a part")
+    after_card.split_text("<text ")[1..].map(text => between(text, ">", "<")).join(" ")
   })
+
+  captions.filter(caption => not caption.is_empty())
 }
 
 // Returns each line that's in a caption's bold type.

@@ -147,6 +147,15 @@ def check_key(rows, solved, weights):
     assert not has_key_within(len(rows) - 2, rows[0], measure), "there's a shorter key"
 
 
+def with_distraction(row, opening):
+    """Puts the distraction, which a step doesn't redraw, back into that step's row."""
+    if "spare" not in opening.looks:
+        return row
+    at = opening.looks.index("spare")
+    cards = (now[:at] + [was[at]] + now[at:] for now, was in zip(row[1:], opening[1:]))
+    return Section(row.words, *cards)
+
+
 def check_captions(rows, end, spare):
     """Checks each row's labels, marks and caption against the scales above and below it."""
     letters = list(LETTERS[:len(rows[0].scales) - 1])
@@ -170,6 +179,7 @@ def audit(grade, seed, flags):
     printed = subprocess.run(command, check=True, capture_output=True, text=True, timeout=60).stdout
     given, posed, foot = read_page(f"{name}-riddle.svg")
     *rows, end, hidden = read_page(f"{name}-key.svg")
+    rows[1:] = [with_distraction(row, rows[0]) for row in rows[1:]]
     scales, [(asked, empty)], [solved] = given.scales, posed.scales, end.scales
     [measure] = solved[1]
     assert len(scales) >= 2 and not empty and solved[0] == asked

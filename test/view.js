@@ -1,7 +1,7 @@
 // Runs in the page that view.py makes, and replaces it with a list of what can't be seen properly.
 const faults = []
 const margin = 40
-let fullestPan = 0, longestRow = 0
+let fullestPan = 0, hasFiveScales = false
 
 const all = (parent, selector) => [...parent.querySelectorAll(selector)]
 const pairs = items => items.flatMap((a, at) => items.slice(0, at).map(b => [a, b]))
@@ -100,10 +100,8 @@ function checkPage(section) {
     expect(inked >= 0.05, `"${text.textContent}" doesn't show`)
   }
 
-  for (const frame of frames) {
-    longestRow = Math.max(longestRow, frames.filter(one => box(one).top == box(frame).top).length)
-    checkCard(frame.parentNode, paintPage, expect)
-  }
+  hasFiveScales ||= all(svg, '.heading').some(label => label.textContent == 'E')
+  for (const frame of frames) checkCard(frame.parentNode, paintPage, expect)
 }
 
 // A photocopy has no color, so each thing needs an outline of its own.
@@ -125,7 +123,7 @@ onload = () => {
   const sections = all(document, 'section')
   checkOutlines()
   sections.forEach(checkPage)
-  if (fullestPan < 12 || longestRow < 6) faults.push('EXTREMES in view.py needs new seeds')
+  if (fullestPan < 12 || !hasFiveScales) faults.push('EXTREMES in view.py needs new seeds')
 
   const report = document.createElement('pre')
   report.textContent = [...new Set(faults), `looked at ${sections.length} pages`].join('\n')

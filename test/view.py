@@ -17,7 +17,7 @@ from wording import FRUIT
 
 EXTREMES = [
     ("hard", -2**63, ["-f", "-d"]),  # the longest name
-    ("hard", 21, ["-f", "-d"]),  # a pan of twelve pieces, and six scales in a row
+    ("hard", 21, ["-f", "-d"]),  # a pan of twelve pieces, and five scales
     ("hard", 2563, []),  # a caption of 115 letters, which is wrapped
 ]
 
