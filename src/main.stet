@@ -37,10 +37,15 @@ fn run(order: Order, out: cli.File?) {
   if out is some(folder) { io.make_folders(folder.path()) }
 
   // The key comes first, so that a run that's cut short leaves no riddle without one.
-  io.save(picture_path(out, key_name), pages.key_page(riddle, name))
+  key_sheets = pages.key_sheets(riddle, name)
+  for index, sheet in key_sheets {
+    io.save(picture_path(out, if index == 0 { key_name } else { "{key_name}-{index + 1}" }), sheet)
+  }
+
   io.save(picture_path(out, riddle_name), pages.riddle_page(riddle, name))
+  key_files = if key_sheets.size > 1 { "the key's sheets, {key_name}*" } else { key_name }
   io.write_stdout(
-    "Riddle {name}\n{words.transcript(riddle)}\nSaved {riddle_name}.svg and {key_name}.svg.\n"
+    "Riddle {name}\n{words.transcript(riddle)}\nSaved {riddle_name}.svg and {key_files}.svg.\n"
   )
 }
 

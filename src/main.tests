@@ -266,3 +266,98 @@ test "a fruit-only riddle's weights are counted in its lightest fruit" with scen
       """,
   )
 }
+
+test "a key with five scales takes several sheets" with scenarios {
+  expect_printed(
+    "--grade hard --seed 18 --distraction",
+    """
+      Riddle hard-18-d
+      Scale A: 3 strawberries and 2 apples balance a weight of 23.
+      Scale B: 1 banana and a weight of 19 balance 1 apple and 2 pineapples.
+      Scale C: 2 apples and 3 pineapples balance 1 banana and a weight of 34.
+      Scale D: 1 strawberry balances a weight of 3.
+      Scale E: 2 strawberries, 1 banana and a weight of 15 balance 1 apple and 2 watermelons.
+      What weight balances 1 pineapple?
+
+      Key (hard, 7 steps)
+      Scale E is a distraction. It balances, but it isn't needed.
+      1. On the left pan of scale A, swap 3 strawberries for a weight of 9.
+         Scale D shows that 1 strawberry balances a weight of 3.
+      2. Remove a weight of 9 from both pans of scale A.
+         Both pans lose the same, so they still balance.
+      3. Share each pan of scale A into 2 equal groups, and keep one.
+         One group on the left balances one group on the right.
+      4. On the left pan of scale C, swap 1 apple for a weight of 7.
+         Scale A shows that 1 apple balances a weight of 7.
+      5. Remove a weight of 7 from both pans of scale C.
+         Both pans lose the same, so they still balance.
+      6. On the left pan of scale C, swap 1 apple and 2 pineapples for 1 banana and a weight of 19.
+         Scale B shows that 1 apple and 2 pineapples balance 1 banana and a weight of 19.
+      7. Remove 1 banana and a weight of 19 from both pans of scale C.
+         Both pans lose the same, so they still balance.
+      Answer: 1 pineapple balances a weight of 8.
+         Scale C now shows this.
+      Hidden weights: strawberry 3, banana 4, apple 7, pineapple 8, watermelon 9.
+
+      Saved hard-18-d-riddle.svg and the key's sheets, hard-18-d-key*.svg.
+
+      """,
+  )
+}
+
+test "a key with a long caption takes several sheets" with scenarios {
+  expect_printed(
+    "--grade hard --seed 2563",
+    """
+      Riddle hard-2563
+      Scale A: 1 banana and 2 watermelons balance a weight of 28.
+      Scale B: 2 pineapples and 2 watermelons balance a weight of 40.
+      Scale C: 1 pineapple and 1 watermelon balance 2 strawberries, 2 bananas and a weight of 4.
+      Scale D: 1 watermelon balances 1 strawberry and a weight of 9.
+      What weight balances 1 strawberry?
+
+      Key (hard, 7 steps)
+      Every scale is needed.
+      1. On the left pan of scale A, swap 2 watermelons for 2 strawberries and a weight of 18.
+         Scale D shows that 1 watermelon balances 1 strawberry and a weight of 9.
+      2. Remove a weight of 18 from both pans of scale A.
+         Both pans lose the same, so they still balance.
+      3. On the left pan of scale B, swap 2 pineapples and 2 watermelons for 4 strawberries, 4 bananas and a weight of 8.
+         Scale C shows that 1 pineapple and 1 watermelon balance 2 strawberries, 2 bananas and a weight of 4.
+      4. Remove a weight of 8 from both pans of scale B.
+         Both pans lose the same, so they still balance.
+      5. Share each pan of scale B into 4 equal groups, and keep one.
+         One group on the left balances one group on the right.
+      6. On the left pan of scale A, swap 1 strawberry and 1 banana for a weight of 8.
+         Scale B shows that 1 strawberry and 1 banana balance a weight of 8.
+      7. Remove a weight of 8 from both pans of scale A.
+         Both pans lose the same, so they still balance.
+      Answer: 1 strawberry balances a weight of 2.
+         Scale A now shows this.
+      Hidden weights: strawberry 2, banana 6, pineapple 9, watermelon 11.
+
+      Saved hard-2563-riddle.svg and the key's sheets, hard-2563-key*.svg.
+
+      """,
+  )
+}
+
+test "the pupils' page isn't saved unless every sheet of its key is" with scenarios {
+  with_tool(() => {
+    (options, name, sheet) = each(
+      ("--seed 18 --distraction", "hard-18-d", "key"),
+      ("--seed 18 --distraction", "hard-18-d", "key-2"),
+      ("--seed 1 --fruit-only --distraction", "hard-1-f-d", "key-3"),
+    )
+
+    blocked = "{name}-{sheet}.svg"
+    write_file("{blocked}/note.txt", "A folder is in the sheet's place.\n")
+    refusal = run_command("--grade hard {options}")
+    expect refusal.exit_code == 1 and refusal.stdout == "" and refusal.stderr.contains(blocked)
+    expect read_file("{name}-riddle.svg") is none
+  })
+}
+
+test "two runs can save the same sheets at once" with scenarios {
+  with_tool(() => check_concurrent("-g hard -s 2563", "-g hard -s 2563"))
+}

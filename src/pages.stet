@@ -5,6 +5,7 @@ import ./boards { Board, Step }
 import ./drawing
 import ./pans { Pan }
 import ./riddles { Riddle }
+import ./sheets
 import ./words { Caption }
 
 const style: Html = embed "art/style.svg"
@@ -102,13 +103,19 @@ pub fn riddle_page(riddle: Riddle, name: Str) -> Text {
   page(title, width, y + 50 + margin, body)
 }
 
-// With more cards in a row than this, the key would print too small.
+// As many cards as fit across a sheet of the key.
 const key_columns = 3
 
 // How many letters surely fit across the key, in its boldest type.
 const caption_letters = 92.0
 
-// A page that's being filled from the top. `y` is where the next thing goes.
+// The room that a sheet's title takes.
+const key_top = 90
+
+// The opening, a step or the answer, which stays whole on one sheet. `notes` go under the cards.
+data Part { caption: Caption, cards: List<Card>, card_height: Int, notes: List<Text> = [] }
+
+// A sheet that's being filled from the top. `y` is where the next thing goes.
 type Key { body: List<Html> = [], y: Int }
 
 fn Key.add_caption(edit self, caption: Caption) {
@@ -133,9 +140,24 @@ fn Key.add_cards(edit self, cards: [Card], height: Int) {
   @y += height
 }
 
+fn Key.add(edit self, part: Part) {
+  @add_caption(part.caption)
+  @add_cards(part.cards, part.card_height)
+  for note in part.notes {
+    @y += 30
+    @body.push(line("quiet", margin, @y, note))
+  }
+}
+
+fn Part.height(self) -> Size {
+  var trial = Key { y: 0 }
+  trial.add(self)
+  trial.y
+}
+
 // Draws the scales, and marks those that took part in the step that led here. Only the opening,
 // which has no step, shows the distraction.
-fn Key.add_board(edit self, board: Board, step: Step?, distraction: Size?) {
+fn board_part(caption: Caption, board: Board, step: Step?, distraction: Size?) -> Part {
   var cards = List<Card>(), shown: List<Pan> = [board.asked]
   for index, scale in board.scales {
     if index == distraction and step is not none { continue }
@@ -151,32 +173,46 @@ fn Key.add_board(edit self, board: Board, step: Step?, distraction: Size?) {
 
   look: Look = if step is some(taken) and taken.target() is none { :changed } else { :question }
   cards.push(Card { label: "Question", look, picture: drawing.question_scale(board.asked) })
-  @add_cards(cards, card_height(shown))
+  Part { caption, cards, card_height: card_height(shown) }
 }
 
-// The teacher's page, which redraws the scales after each step.
-pub fn key_page(riddle: Riddle, name: Str) -> Text {
-  width = page_width(key_columns)
-  var key = Key { y: 90 }
-  key.body.push(line("title", margin, 80, "{title}: the key"))
-  key.body.push(line("end", width - margin, 80, "Riddle {name} ({words.grading(riddle)})"))
-
-  key.add_caption(Caption { action: words.question(riddle.start), reason: words.opening(riddle) })
-
-  key.add_board(riddle.start, none, riddle.distraction)
+fn key_parts(riddle: Riddle) -> List<Part> {
+  opening = Caption { action: words.question(riddle.start), reason: words.opening(riddle) }
+  var parts: List<Part> = [board_part(opening, riddle.start, none, riddle.distraction)]
   for index, step in riddle.steps {
     caption = words.caption(riddle.boards[index], step)
-    key.add_caption(Caption { ..caption, action: "{index + 1}. {caption.action}" })
-    key.add_board(riddle.boards[index + 1], step, riddle.distraction)
+    numbered = Caption { ..caption, action: "{index + 1}. {caption.action}" }
+    parts.push(board_part(numbered, riddle.boards[index + 1], step, riddle.distraction))
   }
 
-  key.add_caption(words.conclusion(riddle))
-  solved = Card { label: "Question", look: :solved, picture: drawing.level_scale(riddle.solved) }
-  key.add_cards([solved], card_height([riddle.solved.left, riddle.solved.right]))
-  for text in words.hidden_weights(riddle) {
-    key.y += 30
-    key.body.push(line("quiet", margin, key.y, text))
+  parts.push(Part {
+    caption: words.conclusion(riddle),
+    cards: [Card { label: "Question", look: :solved, picture: drawing.level_scale(riddle.solved) }],
+    card_height: card_height([riddle.solved.left, riddle.solved.right]),
+    notes: words.hidden_weights(riddle),
+  })
+
+  parts
+}
+
+fn key_sheet(heading: Str, parts: [Part]) -> Text {
+  var key = Key { y: key_top }
+  key.body.push(line("title", margin, 80, "{title}: the key"))
+  key.body.push(line("end", sheets.width - margin, 80, heading))
+  for part in parts { key.add(part) }
+  page("{title}: the key", sheets.width, key.y + margin, key.body)
+}
+
+// The teacher's sheets, which redraw the scales after each step.
+pub fn key_sheets(riddle: Riddle, name: Str) -> List<Text> {
+  parts = key_parts(riddle)
+  divided = sheets.divide(parts.map(part => part.height()), key_top + margin)
+  var drawn = List<Text>()
+  for index, sheet in divided {
+    place = if divided.size > 1 { ", sheet {index + 1} of {divided.size}" } else { "" }
+    heading = "Riddle {name} ({words.grading(riddle)}){place}"
+    drawn.push(key_sheet(heading, parts[sheet.first..sheet.end]))
   }
 
-  page("{title}: the key", width, key.y + margin, key.body)
+  drawn
 }

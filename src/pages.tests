@@ -8,6 +8,20 @@ fn expected(board: Board) -> List<Seen> {
     + [Seen { left: board.asked, right: Pan.empty(), lean: 34 }]
 }
 
+// The key's sheets as one picture, without the titles of those after the first.
+fn whole_key(riddle: Riddle) -> Text {
+  drawn = key_sheets(riddle, "name")
+  var svg = copy drawn[0]
+  for index in 1..drawn.size {
+    place = ", sheet {index + 1} of {drawn.size}</text>"
+    svg.add(drawn[index].cut_text(place).1 else panic("a sheet doesn't give its place"))
+  }
+
+  svg
+}
+
+expect page_width(key_columns) == sheets.width
+
 test "the pupil's page shows the scales and the question, and not the answer" {
   riddle = maker.make(Order { seed: each(0..5), grade: each(Grade.all) })
   svg = riddle_page(riddle, "name")
@@ -18,7 +32,7 @@ test "the pupil's page shows the scales and the question, and not the answer" {
 
 test "the key redraws every scale after each step, and ends with the question's scale level" {
   riddle = maker.make(Order { seed: each(0..5), grade: each(Grade.all) })
-  svg = key_page(riddle, "name")
+  svg = whole_key(riddle)
   solved = Seen { left: riddle.start.asked, right: riddle.solved.right, lean: 0 }
   expect scales_in(svg) == riddle.boards.flat_map(board => expected(board)) + [solved]
   expect svg.count("'card changed'") == riddle.steps.size
@@ -28,7 +42,7 @@ test "the key redraws every scale after each step, and ends with the question's 
 
 test "each row of the key has the words for the step that led to it" {
   riddle = maker.make(Order { seed: each(0..5), grade: each(Grade.all) })
-  captions = captions_in(key_page(riddle, "name").replace("&#39;", "'"))
+  captions = captions_in(whole_key(riddle).replace("&#39;", "'"))
   expect captions.size == riddle.steps.size + 3
   expect captions[0].ends_with("{words.question(riddle.start)} {words.opening(riddle)}")
   for index, step in riddle.steps {
@@ -46,7 +60,7 @@ test "only the key gives the distraction away" {
   svg = riddle_page(riddle, "name")
   expect scales_in(svg) == expected(riddle.start)
   expect svg.count("'card plain'") == riddle.start.scales.size and not svg.contains("needed")
-  expect key_page(riddle, "name").count("'card spare'") == 1
+  expect whole_key(riddle).count("'card spare'") == 1
 }
 
 test "the steps redraw every scale but the distraction" {
@@ -59,7 +73,7 @@ test "the steps redraw every scale but the distraction" {
     shown.append(redrawn)
   }
 
-  expect scales_in(key_page(riddle, "name"))[..shown.size] == shown
+  expect scales_in(whole_key(riddle))[..shown.size] == shown
 }
 
 // test/view.py measures the real letters, but only where there's a browser. A caption's bold type
@@ -67,5 +81,5 @@ test "the steps redraw every scale but the distraction" {
 test "a long caption is wrapped to stay inside the side margins" {
   riddle = maker.make(Order { seed: 2563, grade: :hard })
   expect words.caption(riddle.boards[2], riddle.steps[2]).action.size * 16 > 1540
-  for heading in headings_in(key_page(riddle, "name")) { expect heading.size * 16 <= 1540 }
+  for heading in headings_in(whole_key(riddle)) { expect heading.size * 16 <= 1540 }
 }

@@ -5,6 +5,7 @@ It counts what's drawn, and uses linear algebra where the program searches for r
 Every word on the pages, and all that's printed, has to be true of those counts.
 Give it a number to try that many seeds of each kind of riddle.
 """
+import glob
 import itertools
 import os
 import re
@@ -40,10 +41,10 @@ def read_scale(group):
     return left, right
 
 
-def read_page(path):
+def read_page(elements):
     """Returns the page's sections, from the top."""
     sections = []
-    for element in ElementTree.parse(path).getroot():
+    for element in elements:
         if element.tag == SVG + "text":
             if not sections or sections[-1].scales:
                 sections.append(Section([], [], [], []))
@@ -53,6 +54,19 @@ def read_page(path):
                 if card.find(SVG + "rect") is not None:
                     read_card(card, sections[-1])
     return [section._replace(words=" ".join(section.words)) for section in sections]
+
+
+def read_key(name):
+    """Returns the title and the sections of each of the key's sheets."""
+    count = len(glob.glob(f"{name}-key*.svg"))
+    paths = [f"{name}-key.svg", *(f"{name}-key-{number}.svg" for number in range(2, count + 1))]
+    titles, sections = [], []
+    for path in paths:
+        sheet = ElementTree.parse(path).getroot()
+        title = sheet.findall(SVG + "text")[:2]
+        titles.append(" ".join(text.text for text in title))
+        sections += read_page(element for element in sheet if element not in title)
+    return titles, sections
 
 
 def read_card(card, section):
@@ -177,8 +191,8 @@ def audit(grade, seed, flags):
     name = "".join([f"{grade}-{seed}", *flags])
     command = [os.environ["PROGRAM"], "--grade", grade, "--seed", str(seed), *flags]
     printed = subprocess.run(command, check=True, capture_output=True, text=True, timeout=60).stdout
-    given, posed, foot = read_page(f"{name}-riddle.svg")
-    *rows, end, hidden = read_page(f"{name}-key.svg")
+    given, posed, foot = read_page(ElementTree.parse(f"{name}-riddle.svg").getroot())
+    titles, (*rows, end, hidden) = read_key(name)
     rows[1:] = [with_distraction(row, rows[0]) for row in rows[1:]]
     scales, [(asked, empty)], [solved] = given.scales, posed.scales, end.scales
     [measure] = solved[1]
@@ -206,7 +220,9 @@ def audit(grade, seed, flags):
     if spare:
         opening = f"Scale {spare[0]} is a distraction. It balances, but it isn't needed."
     heading = f"Fruit on the Scales: the key Riddle {name} {grading}"
-    assert rows[0].words == f"{heading} {question} {opening}"
+    places = [f", sheet {number} of {len(titles)}" for number in range(1, len(titles) + 1)]
+    assert titles == ([heading + place for place in places] if len(titles) > 1 else [heading])
+    assert rows[0].words == f"{question} {opening}"
     check_captions(rows, end, spare)
 
     listed = {fruit: weights[fruit] for fruit in FRUIT if fruit in shown}
@@ -217,7 +233,8 @@ def audit(grade, seed, flags):
 
     stated = [f"Scale {LETTERS[i]}: {wording.balance(*scale)}." for i, scale in enumerate(scales)]
     key = [f"Key {grading}", opening, *(section.words for section in [*rows[1:], end, hidden])]
-    saved = f"Saved {name}-riddle.svg and {name}-key.svg."
+    key_files = f"the key's sheets, {name}-key*.svg" if len(titles) > 1 else f"{name}-key.svg"
+    saved = f"Saved {name}-riddle.svg and {key_files}."
     assert printed.split() == " ".join([f"Riddle {name}", *stated, question, *key, saved]).split()
 
 

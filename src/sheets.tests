@@ -1,0 +1,11 @@
+fn ends(heights: [Size]) -> List<Size> { divide(heights, 100).map(sheet => sheet.end) }
+
+test "a new sheet begins only when the next part won't fit" {
+  expect ends([1000, 1362]) == [2]
+  expect ends([1000, 1363]) == [1, 2]
+  expect ends([2362, 1, 2000, 361, 1]) == [1, 4, 5]
+}
+
+test "a small part doesn't move up past one that didn't fit" {
+  expect ends([2000, 2000, 300]) == [1, 3]
+}
