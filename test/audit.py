@@ -15,6 +15,7 @@ from collections import Counter, namedtuple
 from fractions import Fraction
 from xml.etree import ElementTree
 
+import paper
 import wording
 from wording import FRUIT, LETTERS, times
 
@@ -60,9 +61,10 @@ def read_key(name):
     """Returns the title and the sections of each of the key's sheets."""
     count = len(glob.glob(f"{name}-key*.svg"))
     paths = [f"{name}-key.svg", *(f"{name}-key-{number}.svg" for number in range(2, count + 1))]
+    sheets = [ElementTree.parse(path).getroot() for path in paths]
+    paper.check(sheets)
     titles, sections = [], []
-    for path in paths:
-        sheet = ElementTree.parse(path).getroot()
+    for sheet in sheets:
         title = sheet.findall(SVG + "text")[:2]
         titles.append(" ".join(text.text for text in title))
         sections += read_page(element for element in sheet if element not in title)

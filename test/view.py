@@ -19,6 +19,7 @@ EXTREMES = [
     ("hard", -2**63, ["-f", "-d"]),  # the longest name
     ("hard", 21, ["-f", "-d"]),  # a pan of twelve pieces, and five scales
     ("hard", 2563, []),  # a caption of 115 letters, which is wrapped
+    ("hard", 18, ["-d"]),  # a sheet that's almost as tall as one can be
 ]
 
 
