@@ -16,7 +16,9 @@ from pathlib import Path
 from wording import FRUIT
 
 EXTREMES = [
-    ("hard", -2**63, ["-f", "-d"]),  # the longest name
+    ("hard", -2**63, ["-f", "-d"]),  # the longest name of a hard riddle
+    ("medium", -2**63, ["-f", "-d"]),  # the longest name, beside "sheet 1 of 2"
+    ("hard", 438, ["-d"]),  # four open fruit
     ("hard", 21, ["-f", "-d"]),  # a pan of twelve pieces, and five scales
     ("hard", 2563, []),  # a caption of 115 letters, which is wrapped
     ("hard", 18, ["-d"]),  # a sheet that's almost as tall as one can be
