@@ -11,8 +11,12 @@ Build it with `stet build`, which writes tmp/main.
     tmp/main --grade medium --seed 7 --out tmp/monday   # the same riddle every time
     tmp/main --grade hard --fruit-only --distraction
 
-Each run saves two pictures, such as medium-7-riddle.svg for the pupils and medium-7-key.svg for the
-teacher. Open them in a browser to print them. It also prints the riddle and its key in words.
+Each run saves a page for the pupils, such as medium-7-riddle.svg, and a key for the teacher, such as
+medium-7-key.svg. A long key goes on in medium-7-key-2.svg and so on, so that each sheet can be read
+on A4. Open them in a browser to print them. It also prints the riddle and its key in words.
+
+The key ends with the hidden weights. If the scales leave some of them open, so that a pupil could
+rightly find others, it says which.
 
 | Option | What it does |
 |-|-|
@@ -36,10 +40,21 @@ It exits with 1 if it can't save or print, and with 2 for a wrong option.
   That holds for every grade and option.
 - A pan only ever holds whole counts, and none is negative. It has at most 12 pieces, and its
   numbered weight is at most 99.
+- Of the riddle's fruit, those found to be open are just those that other positive weights, fitting
+  all of the scales, would give another weight. That includes weights that aren't whole, which the
+  proof takes as whole numbers of a smaller unit. Putting the list into words is only tested.
 
 **Proved,** of how a pan's pile is laid out:
 - Each piece is listed once, and there's a separate place over the dish for each. That the fruit's
   pictures fit those places, and that the SVG puts them there, is only tested.
+
+**Proved,** of how a key is shared among sheets, given the height of its opening, steps and answer:
+- Each of those is on one sheet, in order. No sheet is too tall to read on A4, and none could have
+  taken the next as well. That the SVG has those heights, and the spacing and lettering that the
+  proof assumes, is only tested.
+
+**Proved,** of the command:
+- If it can't print, whether a riddle or the help, it exits with 1.
 
 **Checked on every run,** and proved never to be skipped:
 - The hidden weights are positive whole numbers, and the riddle's scales have equal totals.
@@ -53,17 +68,21 @@ It exits with 1 if it can't save or print, and with 2 for a wrong option.
 - That the pictures and the words match the riddle. test/audit.py counts the fruit in the SVG files,
   and checks the rules again from those counts alone, with a search of its own for a shorter key.
   Every word on the pages, and all that's printed, has to be true of those counts.
+- That each sheet of a key prints on A4 with its pieces 4.5 mm apart and its lettering at 6 points,
+  or more, and that the sheets show each step once, in order. test/audit.py measures that too.
 - That a pupil can see it all. test/view.py draws the pages in Chromium, and checks that no piece is
-  hidden or off its pan, and that no card or line covers another or leaves the page. It's skipped
-  where Chromium isn't installed.
+  hidden or off its pan, that no card or line covers another or leaves the page, and that no line
+  runs into a side margin. It's skipped where Chromium isn't installed.
 - That a riddle has two to five scales, that a fruit-only one has no numbered weight, that larger
   fruit is heavier, and that a distraction has a fruit of its own.
-- That the options are read rightly, that a seed always gives the same riddle, and that its two
-  files are saved in the folder that was named.
+- That the options are read rightly, and that a seed gives the riddle, steps and pupils' page that
+  it always has.
+- That the files are saved in the folder that was named, with the pupils' page last.
 - That a riddle is always found. The program deals scales at random until one suits.
 
 ## The code
 In src/, pans and boards have the arithmetic and the three steps. maker deals the scales, rivals
 drops the spare ones, habits lists the steps to try, search finds the key, and riddles holds the
-rules that the result has to keep. words, drawing and pages present it, with the fruit and the
-colors in art/.
+rules that the result has to keep. leeway finds the open fruit, by the elimination in equations.
+words, drawing and pages present it, with the fruit and the colors in art/, and sheets decides where
+a key's sheets end.
