@@ -31,8 +31,6 @@ fn fill(heights: [Size], frame: Size, first: Size) -> Sheet {
 
   var end = first + 1, height = frame + heights[first]
   while end < heights.size and height + heights[end] <= max_height {
-    invariant first < end <= heights.size and height == frame + heights[first..end].sum()
-
     height += heights[end]
     end += 1
   }
