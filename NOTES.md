@@ -14,6 +14,11 @@ None.
 7. A seed goes on giving the same riddle, steps and pupils' page, since it may be on a printed page.
 8. Every key can be read on A4, and its sheets together show each step once, in order.
 9. The key names as open every fruit whose weight the scales don't fix, and no other.
+10. No worksheet has twins, repeats a question with its answer, or gives neighbours the same answer,
+    and its steps never fall.
+11. Each number means the same riddle on a worksheet's pupils' sheets, in its answers and in its
+    keys, and it's the riddle that its seed gives alone.
+12. The same counts, seed and options always give the same worksheet.
 
 ## Other rules
 - The question asks for a numbered weight. A teacher may instead ask for a number of the lightest
@@ -52,3 +57,29 @@ None.
 - Making a riddle again replaces its files. A different riddle never does.
 - The folder for the pictures may be reached through a link. A link in a picture's own place is
   refused.
+
+### Worksheets
+- The counts are three numbers in digits, with only commas between them. Any other counts, a seed
+  outside 0 to 999999, or any `--grade`, is refused with an error that names `--worksheet`.
+- Riddles are numbered from 1, easy first. In each grade the first half, rounded up, have its
+  smaller number of steps, and the rest its larger.
+- The places are filled in order. Each takes the riddle of its grade and options from the lowest
+  seed, counting from 1000 times the worksheet's, that has the place's number of steps, has another
+  number for its answer than the riddle just before, doesn't repeat an earlier question with the
+  same answer, and isn't an earlier riddle's twin. Every place starts the count afresh.
+- Twins become the same, question included, by renaming fruit one for one, reordering scales and
+  exchanging a scale's pans. Distractions are ignored. The fruit that an answer is counted in may be
+  renamed too, but a numbered weight may not.
+- The keys are saved first, then the answers, and then the pupils' sheets. If one can't be saved,
+  the run stops there and prints no answers.
+- Every sheet of a key has its riddle's number, as in "No. 3".
+- The answers are one sheet, which prints as legibly as a key, with all that's printed but the last
+  line. Each riddle has its name, steps and answer, its distraction if any, and its first step.
+- Each of the pupils' sheets has a blank for a name, the premise, and its place, even if that's
+  "sheet 1 of 1". Each riddle has its number, its scales lettered as in its key, the question in
+  words and on its scale, and a blank for the answer. It stays whole, under a line across the sheet.
+- With a pupils' sheet fitted to upright A4 inside 10 mm margins, a pan's pieces are at least 6.5 mm
+  apart, and no lettering is under 8 points. A new sheet begins only when the next riddle would
+  break that. Any two easy riddles fit on one.
+- Nothing on the pupils' sheets tells a grade, a number of steps, a riddle's name, or whether
+  there's a distraction.
