@@ -9,13 +9,13 @@ import ./search { is_shortest_key }
 // What the teacher asks for. The same order always gives the same riddle.
 pub data Order { seed: Int, grade: Grade, fruit_only: Bool = false, distraction: Bool = false }
 
-// Tells the riddle from all others, on its pages and in its files' names.
-pub fn Order.name(self) -> Text {
-  var name = "{@grade.name}-{@seed}"
-  if @fruit_only { name.add("-f") }
-  if @distraction { name.add("-d") }
-  name
+// How a name ends, to show the options.
+pub fn flags(fruit_only: Bool, distraction: Bool) -> Text {
+  "{if fruit_only { "-f" } else { "" }}{if distraction { "-d" } else { "" }}"
 }
+
+// Tells the riddle from all others, on its pages and in its files' names.
+pub fn Order.name(self) -> Text { "{@grade.name}-{@seed}{flags(@fruit_only, @distraction)}" }
 
 spec fn fills(riddle: Riddle, order: Order) -> Bool {
   step_count = riddle.steps.size

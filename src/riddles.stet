@@ -107,6 +107,12 @@ pub fn Riddle.of(
 
 pub fn Riddle.grade(self) -> Grade { grade_for(@steps.size) }
 
+// The question, and just the scales that are needed.
+pub fn Riddle.without_distraction(self) -> Board {
+  index = @distraction else return @start
+  Board { ..@start, scales: @start.scales[..index] + @start.scales[index + 1..] }
+}
+
 // Lists the fruit whose weight the scales don't fix, from light to heavy.
 pub fn Riddle.open_fruit(self) -> List<Thing> {
   claim every fruit: Thing {

@@ -27,6 +27,17 @@ test "one scale may be spare, if it's named as the distraction and the key doesn
   expect Riddle.of(weights, board("pear = 6, apple = 5", "apple"), [], 1) fails :bad_distraction
 }
 
+test "a riddle can be seen without its distraction" {
+  needed = board("2 apple = 10", "apple")
+  expect Riddle.of(weights, needed, [:share(0, 2)]).without_distraction() == needed
+  expect Riddle.of(weights, board("2 apple = 10, pear = 6", "apple"), [:share(0, 2)], 1)
+      .without_distraction()
+    == needed
+  expect Riddle.of(weights, board("pear = 6, 2 apple = 10", "apple"), [:share(1, 2)], 0)
+      .without_distraction()
+    == needed
+}
+
 test "a distraction may not stand in for a needed scale" {
   start = board("2 apple = 10, apple + 1 = 6", "apple")
   expect Riddle.of(weights, start, [:share(0, 2)], 1) fails :spare_scale
