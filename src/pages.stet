@@ -6,7 +6,7 @@ import ./drawing
 import ./pans { Pan }
 import ./riddles { Riddle }
 import ./sheets
-import ./words { Caption }
+import ./words { Answers, Caption }
 
 const style: Html = embed "art/style.svg"
 const title = "Fruit on the Scales"
@@ -109,6 +109,10 @@ const key_columns = 3
 // How many letters surely fit across the key, in its boldest type.
 const caption_letters = 92.0
 
+// The same for a note in a worksheet's answers, which is indented and in plain type.
+const note_letters = 112.0
+const note_indent = 40
+
 // The room that a sheet's title takes.
 const key_top = 90
 
@@ -118,15 +122,17 @@ data Part { caption: Caption, cards: List<Card>, card_height: Int, notes: List<T
 // A sheet that's being filled from the top. `y` is where the next thing goes.
 type Key { body: List<Html> = [], y: Int }
 
+fn Key.add_wrapped(edit self, class: Str, x: Int, letters: F64, text: Str) {
+  for row in wrapping.at_spaces(text, letters, word => F64(word.size)) {
+    @y += 30
+    @body.push(line(class, x, @y, row))
+  }
+}
+
 fn Key.add_caption(edit self, caption: Caption) {
   @y += 16
-  for (class, text) in [("heading", caption.action), ("quiet", caption.reason)] {
-    for row in wrapping.at_spaces(text, caption_letters, word => F64(word.size)) {
-      @y += 30
-      @body.push(line(class, margin, @y, row))
-    }
-  }
-
+  @add_wrapped("heading", margin, caption_letters, caption.action)
+  @add_wrapped("quiet", margin, caption_letters, caption.reason)
   @y += 14
 }
 
@@ -203,16 +209,32 @@ fn key_sheet(heading: Str, parts: [Part]) -> Text {
   page("{title}: the key", sheets.width, key.y + margin, key.body)
 }
 
-// The teacher's sheets, which redraw the scales after each step.
-pub fn key_sheets(riddle: Riddle, name: Str) -> List<Text> {
+// The teacher's sheets, which redraw the scales after each step. A worksheet's riddle has a number.
+pub fn key_sheets(riddle: Riddle, name: Str, number: Str? = none) -> List<Text> {
+  label = if number is some(shown) { "{shown}: Riddle" } else { "Riddle" }
   parts = key_parts(riddle)
   divided = sheets.divide(parts.map(part => part.height()), key_top + margin)
   var drawn = List<Text>()
   for index, sheet in divided {
     place = if divided.size > 1 { ", sheet {index + 1} of {divided.size}" } else { "" }
-    heading = "Riddle {name} ({words.grading(riddle)}){place}"
+    heading = "{label} {name} ({words.grading(riddle)}){place}"
     drawn.push(key_sheet(heading, parts[sheet.first..sheet.end]))
   }
 
   drawn
+}
+
+// A worksheet's answers, on one sheet that's as wide as a key's.
+pub fn answers_sheet(answers: Answers) -> Text {
+  var key = Key { y: key_top }
+  key.body.push(line("title", margin, 80, answers.heading))
+  for marking in answers.markings {
+    key.y += 24
+    key.add_wrapped("heading", margin, caption_letters, marking.answer)
+    for note in marking.notes {
+      key.add_wrapped("", margin + note_indent, note_letters, note)
+    }
+  }
+
+  page("{title}: the answers", sheets.width, key.y + margin, key.body)
 }

@@ -1,6 +1,8 @@
 import ./maker { Order }
-import ./reading { Seen, captions_in, headings_in, scales_in }
+import ./reading { Seen, captions_in, headings_in, height_of, lines_in, scales_in }
 import ./riddles { Grade }
+import ./words { Marking }
+import ./worksheets { Counts, Plan }
 
 // The scales that a picture of this board should show, with the question's last.
 fn expected(board: Board) -> List<Seen> {
@@ -82,4 +84,36 @@ test "a long caption is wrapped to stay inside the side margins" {
   riddle = maker.make(Order { seed: 2563, grade: :hard })
   expect words.caption(riddle.boards[2], riddle.steps[2]).action.size * 16 > 1540
   for heading in headings_in(whole_key(riddle)) { expect heading.size * 16 <= 1540 }
+}
+
+test "a numbered key has its number on every sheet, and is otherwise the same" {
+  riddle = maker.make(Order { seed: 2563, grade: :hard })
+  plain = key_sheets(riddle, "name")
+  expect plain.size == 2
+  expect key_sheets(riddle, "name", "No. 3")
+    == plain.map(sheet => sheet.replace(">Riddle name ", ">No. 3: Riddle name "))
+  expect plain.all(sheet => sheet.count(">Riddle name ") == 1)
+}
+
+test "the answers' sheet has the lines that are printed, and no others" {
+  plan = Plan { counts: Counts { easy: 2, medium: 1, hard: 0 }, seed: 7, distraction: true }
+  answers = words.answers(plan.name(), worksheets.choose(plan))
+  expect lines_in(answers_sheet(answers)) == answers.transcript().lines().map(row => "{row.trim()}")
+}
+
+// A riddle's own pans have at most three kinds of thing, and its question has at most two.
+test "the longest answers are wrapped, and still fit on one sheet" {
+  pan = "12 strawberries, 12 watermelons and 12 pineapples"
+  longest = Marking {
+    answer: "No. 12 (medium-1000000000-f-d, 5 steps): 1 watermelon and 1 pineapple balance 12 strawberries.",
+    notes: [
+      "Scale E is a distraction.",
+      "First step: On the right pan of scale A, swap {pan} for {pan}.",
+    ],
+  }
+
+  answers = Answers { heading: "Answers", markings: List.filled(12, longest) }
+  svg = answers_sheet(answers)
+  expect lines_in(svg).size == 1 + 12 * 5 and height_of(svg) <= 2462
+  expect lines_in(svg).join(" ") == answers.transcript().words().list().join(" ")
 }

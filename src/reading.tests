@@ -68,3 +68,20 @@ pub fn captions_in(svg: Str) -> List<Text> {
 pub fn headings_in(svg: Str) -> List<Text> {
   svg.split_text("<text class='heading'")[1..].map(text => between(text, ">", "<"))
 }
+
+// Returns each line that isn't on a card, from the top.
+pub fn lines_in(svg: Str) -> List<Text> {
+  var lines = List<Text>(), is_in_card = false
+  for row in svg.lines() {
+    if row.starts_with("<g transform=") { is_in_card = true }
+    if row == "</g>" { is_in_card = false }
+    if is_in_card or not row.starts_with("<text ") { continue }
+    lines.push(between(row, ">", "<").replace("&#39;", "'"))
+  }
+
+  lines
+}
+
+pub fn height_of(svg: Str) -> Int {
+  number(between(between(svg, "viewBox='0 0 ", "'"), " ", "'"))
+}

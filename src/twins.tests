@@ -1,7 +1,6 @@
 import random
 import ./maker { Order }
 import ./notation { board }
-import ./riddles { Grade }
 
 fn is_twin_of_sample(scales: Str, asked: Str) -> Bool {
   sample = board("pear = 2 lemon, pear + lemon = 9", "lemon")

@@ -2,6 +2,7 @@
 import ./boards { Board, Place, Step }
 import ./pans { Pan, Thing }
 import ./riddles { Riddle }
+import ./worksheets { Entry }
 
 pub fn letter(scale: Size) -> Text { "{Char(u8(Int('A') + scale))}" }
 
@@ -72,14 +73,16 @@ pub fn conclusion(riddle: Riddle) -> Caption {
   Caption { action: "Answer: {balance(riddle.solved.left, riddle.solved.right)}.", reason }
 }
 
+fn distraction(scale: Size) -> Text { "Scale {letter(scale)} is a distraction." }
+
 pub fn opening(riddle: Riddle) -> Text {
   index = riddle.distraction else return "Every scale is needed."
-  "Scale {letter(index)} is a distraction. It balances, but it isn't needed."
+  "{distraction(index)} It balances, but it isn't needed."
 }
 
-pub fn grading(riddle: Riddle) -> Text {
-  "{riddle.grade().name}, {riddle.steps.size.with_noun("step", "steps")}"
-}
+fn step_count(riddle: Riddle) -> Text { riddle.steps.size.with_noun("step", "steps") }
+
+pub fn grading(riddle: Riddle) -> Text { "{riddle.grade().name}, {step_count(riddle)}" }
 
 // Returns a line that lists them, and another if the scales leave any of them open.
 pub fn hidden_weights(riddle: Riddle) -> List<Text> {
@@ -107,4 +110,38 @@ pub fn transcript(riddle: Riddle) -> Text {
 
   end = conclusion(riddle)
   text + "{end.action}\n   {end.reason}\n{hidden_weights(riddle).join("\n")}\n"
+}
+
+// What a worksheet calls the riddle at this index.
+pub fn number(index: Size) -> Text { "No. {index + 1}" }
+
+// One riddle's lines in a worksheet's answers.
+pub data Marking { answer: Text, notes: List<Text> }
+
+// The list that a teacher marks a worksheet from.
+pub data Answers { heading: Text, markings: List<Marking> }
+
+pub fn answers(name: Str, entries: [Entry]) -> Answers {
+  var markings = List<Marking>()
+  for index, entry in entries {
+    Entry { order, riddle } = entry
+    solved = balance(riddle.solved.left, riddle.solved.right)
+    answer = "{number(index)} ({order.name()}, {step_count(riddle)}): {solved}."
+    var notes = List<Text>()
+    if riddle.distraction is some(scale) { notes.push(distraction(scale)) }
+    notes.push("First step: {caption(riddle.start, riddle.steps[0]).action}")
+    markings.push(Marking { answer, notes })
+  }
+
+  Answers { heading: "Answers for {name}", markings }
+}
+
+pub fn Answers.transcript(self) -> Text {
+  var text = "{@heading}\n"
+  for marking in @markings {
+    text.add("{marking.answer}\n")
+    for note in marking.notes { text.add("   {note}\n") }
+  }
+
+  text
 }

@@ -1,5 +1,6 @@
 import ./boards { Swap }
 import ./notation { board, pan }
+import ./worksheets { Counts, Plan }
 
 expect contents(pan("strawberry")) == "1 strawberry"
 expect contents(pan("2 strawberry + pear + 5")) == "2 strawberries, 1 pear and a weight of 5"
@@ -52,4 +53,15 @@ test "the key names the distraction" {
   start = board("pear = 2 lemon, 2 lemon = 6", "lemon")
   riddle = Riddle.of([1, 3, 1, 1, 6, 1, 1, 1], start, [:share(1, 2)], 0)
   expect opening(riddle) == "Scale A is a distraction. It balances, but it isn't needed."
+}
+
+test "a worksheet's answers give each riddle's name, answer, distraction and first step" {
+  plan = Plan { counts: Counts { easy: 1, medium: 0, hard: 0 }, seed: 7, distraction: true }
+  expect answers(plan.name(), worksheets.choose(plan)).transcript() == """
+    Answers for worksheet-7-e1-m0-h0-d
+    No. 1 (easy-7000-d, 2 steps): 1 apple balances a weight of 4.
+       Scale C is a distraction.
+       First step: On the left pan of scale A, swap 1 banana for a weight of 3.
+
+    """
 }
