@@ -5,7 +5,7 @@ import ./boards { Board, Step }
 import ./drawing
 import ./pans { Pan }
 import ./riddles { Riddle }
-import ./sheets
+import ./sheets { Reader }
 import ./words { Answers, Caption }
 
 const style: Html = embed "art/style.svg"
@@ -120,23 +120,23 @@ const key_top = 90
 data Part { caption: Caption, cards: List<Card>, card_height: Int, notes: List<Text> = [] }
 
 // A sheet that's being filled from the top. `y` is where the next thing goes.
-type Key { body: List<Html> = [], y: Int }
+type Draft { body: List<Html> = [], y: Int }
 
-fn Key.add_wrapped(edit self, class: Str, x: Int, letters: F64, text: Str) {
+fn Draft.add_wrapped(edit self, class: Str, x: Int, letters: F64, text: Str) {
   for row in wrapping.at_spaces(text, letters, word => F64(word.size)) {
     @y += 30
     @body.push(line(class, x, @y, row))
   }
 }
 
-fn Key.add_caption(edit self, caption: Caption) {
+fn Draft.add_caption(edit self, caption: Caption) {
   @y += 16
   @add_wrapped("heading", margin, caption_letters, caption.action)
   @add_wrapped("quiet", margin, caption_letters, caption.reason)
   @y += 14
 }
 
-fn Key.add_cards(edit self, cards: [Card], height: Int) {
+fn Draft.add_cards(edit self, cards: [Card], height: Int) {
   for index, card in cards {
     column = index % key_columns
     if column == 0 and index > 0 { @y += height + gap }
@@ -146,7 +146,7 @@ fn Key.add_cards(edit self, cards: [Card], height: Int) {
   @y += height
 }
 
-fn Key.add(edit self, part: Part) {
+fn Draft.add(edit self, part: Part) {
   @add_caption(part.caption)
   @add_cards(part.cards, part.card_height)
   for note in part.notes {
@@ -156,7 +156,7 @@ fn Key.add(edit self, part: Part) {
 }
 
 fn Part.height(self) -> Size {
-  var trial = Key { y: 0 }
+  var trial = Draft { y: 0 }
   trial.add(self)
   trial.y
 }
@@ -202,18 +202,18 @@ fn key_parts(riddle: Riddle) -> List<Part> {
 }
 
 fn key_sheet(heading: Str, parts: [Part]) -> Text {
-  var key = Key { y: key_top }
-  key.body.push(line("title", margin, 80, "{title}: the key"))
-  key.body.push(line("end", sheets.width - margin, 80, heading))
-  for part in parts { key.add(part) }
-  page("{title}: the key", sheets.width, key.y + margin, key.body)
+  var draft = Draft { y: key_top }
+  draft.body.push(line("title", margin, 80, "{title}: the key"))
+  draft.body.push(line("end", Reader.teacher.width - margin, 80, heading))
+  for part in parts { draft.add(part) }
+  page("{title}: the key", Reader.teacher.width, draft.y + margin, draft.body)
 }
 
 // The teacher's sheets, which redraw the scales after each step. A worksheet's riddle has a number.
 pub fn key_sheets(riddle: Riddle, name: Str, number: Str? = none) -> List<Text> {
   label = if number is some(shown) { "{shown}: Riddle" } else { "Riddle" }
   parts = key_parts(riddle)
-  divided = sheets.divide(parts.map(part => part.height()), key_top + margin)
+  divided = sheets.divide(:teacher, parts.map(part => part.height()), key_top + margin)
   var drawn = List<Text>()
   for index, sheet in divided {
     place = if divided.size > 1 { ", sheet {index + 1} of {divided.size}" } else { "" }
@@ -226,15 +226,15 @@ pub fn key_sheets(riddle: Riddle, name: Str, number: Str? = none) -> List<Text> 
 
 // A worksheet's answers, on one sheet that's as wide as a key's.
 pub fn answers_sheet(answers: Answers) -> Text {
-  var key = Key { y: key_top }
-  key.body.push(line("title", margin, 80, answers.heading))
+  var draft = Draft { y: key_top }
+  draft.body.push(line("title", margin, 80, answers.heading))
   for marking in answers.markings {
-    key.y += 24
-    key.add_wrapped("heading", margin, caption_letters, marking.answer)
+    draft.y += 24
+    draft.add_wrapped("heading", margin, caption_letters, marking.answer)
     for note in marking.notes {
-      key.add_wrapped("", margin + note_indent, note_letters, note)
+      draft.add_wrapped("", margin + note_indent, note_letters, note)
     }
   }
 
-  page("{title}: the answers", sheets.width, key.y + margin, key.body)
+  page("{title}: the answers", Reader.teacher.width, draft.y + margin, draft.body)
 }

@@ -22,7 +22,7 @@ fn whole_key(riddle: Riddle) -> Text {
   svg
 }
 
-expect page_width(key_columns) == sheets.width
+expect page_width(key_columns) == Reader.teacher.width
 
 test "the pupil's page shows the scales and the question, and not the answer" {
   riddle = maker.make(Order { seed: each(0..5), grade: each(Grade.all) })
@@ -114,6 +114,6 @@ test "the longest answers are wrapped, and still fit on one sheet" {
 
   answers = Answers { heading: "Answers", markings: List.filled(12, longest) }
   svg = answers_sheet(answers)
-  expect lines_in(svg).size == 1 + 12 * 5 and height_of(svg) <= 2462
+  expect lines_in(svg).size == 1 + 12 * 5 and height_of(svg) <= Reader.teacher.max_height
   expect lines_in(svg).join(" ") == answers.transcript().words().list().join(" ")
 }

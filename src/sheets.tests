@@ -1,4 +1,6 @@
-fn ends(heights: [Size]) -> List<Size> { divide(heights, 100).map(sheet => sheet.end) }
+fn ends(heights: [Size], reader: Reader = :teacher) -> List<Size> {
+  divide(reader, heights, 100).map(sheet => sheet.end)
+}
 
 test "a new sheet begins only when the next part won't fit" {
   expect ends([1000, 1362]) == [2]
@@ -8,4 +10,9 @@ test "a new sheet begins only when the next part won't fit" {
 
 test "a small part doesn't move up past one that didn't fit" {
   expect ends([2000, 2000, 300]) == [1, 3]
+}
+
+test "a pupil's sheet holds less, since it has to print larger" {
+  expect ends([1000, 604], :pupil) == [2]
+  expect ends([1000, 605], :pupil) == [1, 2]
 }
