@@ -80,6 +80,7 @@ None.
   words and on its scale, and a blank for the answer. It stays whole, under a line across the sheet.
 - With a pupils' sheet fitted to upright A4 inside 10 mm margins, a pan's pieces are at least 6.5 mm
   apart, and no lettering is under 8 points. A new sheet begins only when the next riddle would
-  break that. Any two easy riddles fit on one.
+  break that. Any two easy riddles fit on one. As with a key, a sheet is sized for the closest that
+  pieces are ever drawn, even if its own are slightly further apart.
 - Nothing on the pupils' sheets tells a grade, a number of steps, a riddle's name, or whether
   there's a distraction.

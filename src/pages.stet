@@ -1,7 +1,7 @@
 // Lays out whole pages, as SVG files.
 import markup
 import unicode/wrapping
-import ./boards { Board, Step }
+import ./boards { Board, Scale, Step }
 import ./drawing
 import ./pans { Pan }
 import ./riddles { Riddle }
@@ -32,6 +32,10 @@ table Look | note: Str {
 // A scale in a frame.
 data Card { label: Text, look: Look, picture: Html }
 
+fn plain_card(index: Size, scale: Scale) -> Card {
+  Card { label: words.letter(index), look: :plain, picture: drawing.level_scale(scale) }
+}
+
 fn placed(card: Card, x: Int, y: Int, height: Int) -> Html {
   """
     <g transform='translate({x} {y})'>
@@ -47,6 +51,8 @@ fn placed(card: Card, x: Int, y: Int, height: Int) -> Html {
 fn line(class: Str, x: Int, y: Int, text: Str) -> Html {
   "<text class='{class}' x='{x}' y='{y}'>{text}</text>\n"
 }
+
+fn blank(x: Int, y: Int, length: Int) -> Html { "<path class='blank' d='M{x} {y}h{length}'/>\n" }
 
 fn page_width(columns: Int) -> Int { 2 * margin + columns * (card_width + gap) - gap }
 
@@ -78,7 +84,7 @@ pub fn riddle_page(riddle: Riddle, name: Str) -> Text {
   var body: List<Html> = [
     line("title", margin, 80, title),
     line("end", width - margin - 270, 80, "Name"),
-    "<path class='blank' d='M{width - margin - 260} 82h260'/>\n",
+    blank(width - margin - 260, 82, 260),
     line("quiet", margin, 122, "These scales balance. Fruits of the same kind weigh the same."),
   ]
 
@@ -87,8 +93,7 @@ pub fn riddle_page(riddle: Riddle, name: Str) -> Text {
   for index, scale in scales {
     is_alone = index % 2 == 0 and index == scales.size - 1
     x = if is_alone { middle - card_width / 2 } else { card_x(index % 2) }
-    card = Card { label: words.letter(index), look: :plain, picture: drawing.level_scale(scale) }
-    body.push(placed(card, x, y, height))
+    body.push(placed(plain_card(index, scale), x, y, height))
     if index % 2 == 1 or is_alone { y += height + gap }
   }
 
@@ -98,7 +103,7 @@ pub fn riddle_page(riddle: Riddle, name: Str) -> Text {
   body.push(placed(card, middle - card_width / 2, y, height))
   y += height + 64
   body.push(line("end", middle - 50, y, "Answer"))
-  body.push("<path class='blank' d='M{middle - 40} {y + 2}h170'/>\n")
+  body.push(blank(middle - 40, y + 2, 170))
   body.push(line("small", margin, y + 50, name))
   page(title, width, y + 50 + margin, body)
 }
@@ -237,4 +242,81 @@ pub fn answers_sheet(answers: Answers) -> Text {
   }
 
   page("{title}: the answers", Reader.teacher.width, draft.y + margin, draft.body)
+}
+
+const pupil_columns = 2
+
+// The room that the heading of a pupils' sheet takes.
+const pupil_top = 126
+
+// A riddle on a worksheet, under a line that sets it apart.
+fn Draft.add_riddle(edit self, number: Str, board: Board) {
+  @y += 28
+  across = Reader.pupil.width - 2 * margin
+  @body.push("<path stroke='#26303a' stroke-width='4' d='M{margin} {@y}h{across}'/>\n")
+  @body.push(line("heading", margin, @y + 34, number))
+  @body.push(line("heading", margin + 110, @y + 34, words.question(board)))
+  @y += 30
+
+  var cards = List<Card>()
+  for index, scale in board.scales { cards.push(plain_card(index, scale)) }
+  cards.push(Card {
+    label: "Question",
+    look: :question,
+    picture: drawing.question_scale(board.asked),
+  })
+
+  // A scale has two pans. Each row is only as tall as its own need, so that more riddles fit.
+  shown = loads(board)
+  for first in 0..cards.size by pupil_columns {
+    @y += gap
+    @add_cards(
+      cards[first..].first_items(pupil_columns),
+      card_height(shown[2 * first..].first_items(2 * pupil_columns)),
+    )
+  }
+
+  // The answer goes beside the question's card, or under it if that's on the right.
+  is_below = cards.size % pupil_columns == 0
+  y = if is_below { @y + 48 } else { @y - card_bottom }
+  @body.push(line("end", card_x(1) + 190, y - 2, "Answer"))
+  @body.push(blank(card_x(1) + 200, y, 260))
+  if is_below { @y = y + 8 }
+}
+
+fn riddle_height(board: Board) -> Size {
+  var trial = Draft { y: 0 }
+  trial.add_riddle("", board)
+  trial.y
+}
+
+fn pupils_heading(place: Str) -> List<Html> {
+  right = Reader.pupil.width - margin
+  [
+    line("heading", margin, 62, place),
+    line("end", right - 330, 62, "Name"),
+    blank(right - 320, 64, 320),
+    line(
+      "quiet",
+      margin,
+      98,
+      "These scales balance. Within a riddle, fruits of the same kind weigh the same.",
+    ),
+    line("quiet", margin, pupil_top, "Each riddle has its own weights."),
+  ]
+}
+
+// A worksheet as the pupils get it. This is only given each riddle's start, so it can't tell them a
+// name, the steps or the distraction.
+pub fn pupils_sheets(seed: Int, starts: [Board]) -> List<Text> {
+  divided = sheets.divide(:pupil, starts.map(board => riddle_height(board)), pupil_top + margin)
+  var drawn = List<Text>()
+  for index, sheet in divided {
+    heading = pupils_heading("Worksheet {seed}, sheet {index + 1} of {divided.size}")
+    var draft = Draft { body: heading, y: pupil_top }
+    for at in sheet.first..sheet.end { draft.add_riddle(words.number(at), starts[at]) }
+    drawn.push(page(title, Reader.pupil.width, draft.y + margin, draft.body))
+  }
+
+  drawn
 }

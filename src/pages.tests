@@ -1,4 +1,5 @@
 import ./maker { Order }
+import ./notation { board }
 import ./reading { Seen, captions_in, headings_in, height_of, lines_in, scales_in }
 import ./riddles { Grade }
 import ./words { Marking }
@@ -23,6 +24,7 @@ fn whole_key(riddle: Riddle) -> Text {
 }
 
 expect page_width(key_columns) == Reader.teacher.width
+expect page_width(pupil_columns) == Reader.pupil.width
 
 test "the pupil's page shows the scales and the question, and not the answer" {
   riddle = maker.make(Order { seed: each(0..5), grade: each(Grade.all) })
@@ -116,4 +118,52 @@ test "the longest answers are wrapped, and still fit on one sheet" {
   svg = answers_sheet(answers)
   expect lines_in(svg).size == 1 + 12 * 5 and height_of(svg) <= Reader.teacher.max_height
   expect lines_in(svg).join(" ") == answers.transcript().words().list().join(" ")
+}
+
+fn starts(easy: Int, medium: Int, distraction: Bool) -> List<Board> {
+  plan = Plan { counts: Counts { easy, medium, hard: 0 }, seed: 7, distraction }
+  worksheets.choose(plan).map(entry => entry.riddle.start)
+}
+
+test "the pupils' sheets show each riddle's scales and question, in order" {
+  shown = starts(4, 2, each(false, true))
+  drawn = pupils_sheets(7, shown)
+  expect drawn.flat_map(svg => scales_in(svg)) == shown.flat_map(start => expected(start))
+  expect drawn.size > 1 and drawn.all(svg => height_of(svg) <= Reader.pupil.max_height)
+}
+
+test "a pupils' sheet has a heading, whole riddles and no other words" {
+  small = board("2 pear = 6, pear + lemon = 5", "lemon")
+  drawn = pupils_sheets(
+    7,
+    List.filled(3, small) + [board("pear = 2 lemon, 2 pear = apple", "apple", :lemon)],
+  )
+  expect drawn.size == 2
+  expect lines_in(drawn[0])[0] == "Worksheet 7, sheet 1 of 2"
+  expect lines_in(drawn[0]).filter(row => row.starts_with("No. ")) == ["No. 1", "No. 2", "No. 3"]
+  expect lines_in(drawn[1]) == [
+    "Worksheet 7, sheet 2 of 2",
+    "Name",
+    "These scales balance. Within a riddle, fruits of the same kind weigh the same.",
+    "Each riddle has its own weights.",
+    "No. 4",
+    "How many lemons balance 1 apple?",
+    "Answer",
+  ]
+
+  expect headings_in(drawn[1]).last_items(3) == ["A", "B", "Question"]
+
+  // There's a blank for the name and for each answer, and a line right across above each riddle.
+  expect drawn[0].count("class='blank'") == 4 and drawn[0].count("h1020'/>") == 3
+}
+
+test "any two easy riddles fit on one sheet, even with every pan full" {
+  expect starts(12, 0, true).all(start => start.scales.size == 3)
+  full = List.filled(each(2, 3), "12 lemon = 12 pear").join(", ")
+  expect pupils_sheets(7, List.filled(2, board(full, "lemon"))).size == 1
+}
+
+test "the tallest riddle fits on a sheet" {
+  full = List.filled(5, "12 lemon = 12 pear").join(", ")
+  expect pupils_sheets(7, [board(full, "lemon")]).size == 1
 }
