@@ -4,18 +4,25 @@ import ./maker { Order }
 import ./pages
 import ./riddles { Grade }
 import ./words
+import ./worksheets { Counts, Plan, Seed }
 
 // Makes a riddle about fruit on balanced scales, and a key that solves it step by step.
 data Options {
-  grade: Grade = :easy,  // easy takes 2 or 3 steps, medium 4 or 5, and hard 6 or 7
-  seed: Int?,            // which riddle to make, if not a random one
-  fruit_only: Bool,      // use no numbered weights, and ask how many of the lightest fruit
-  distraction: Bool,     // add one scale that balances but isn't needed
-  out: cli.File?,        // the folder to save the pictures in, if not this one
+  grade: Grade?,       // easy (the default) takes 2 or 3 steps, medium 4 or 5, and hard 6 or 7
+  worksheet: Counts?,  // make a worksheet of so many easy, medium and hard riddles, 1 to 12 in all
+  seed: Int?,          // which riddle or worksheet to make, if not a random one
+  fruit_only: Bool,    // use no numbered weights, and ask how many of the lightest fruit
+  distraction: Bool,   // add one scale that balances but isn't needed
+  out: cli.File?,      // the folder to save the pictures in, if not this one
 }
+  where worksheet is none or grade is none,
+    "--grade can't be given, since the counts set the grades",
+    worksheet is none or seed is not some(given) or Seed.of(given) is not none,
+    "--seed has to be from 0 to 999999"
 
 Options is cli.Cli {
   grade as "-g --grade",
+  worksheet as "-w --worksheet E,M,H",
   seed as "-s --seed N",
   fruit_only as "-f --fruit-only",
   distraction as "-d --distraction",
@@ -25,8 +32,18 @@ Options is cli.Cli {
 // A seed that's chosen for the teacher is short enough to copy from a printed page.
 const random_seed_count = 1_000_000
 
+// The options that may come before -w in one argument, as in -fdw.
+const flag_letters = ascii_set("fd")
+
 fn picture_path(out: cli.File?, name: Str) -> Path {
   if out is some(folder) { "{folder.path()}/{name}.svg" } else { "./{name}.svg" }
+}
+
+// The first sheet is saved as `name`, and the others as `name`-2 and so on.
+fn save_sheets(out: cli.File?, name: Str, sheets: [Text]) {
+  for index, sheet in sheets {
+    io.save(picture_path(out, if index == 0 { name } else { "{name}-{index + 1}" }), sheet)
+  }
 }
 
 fn run(order: Order, out: cli.File?) {
@@ -38,10 +55,7 @@ fn run(order: Order, out: cli.File?) {
 
   // The key comes first, so that a run that's cut short leaves no riddle without one.
   key_sheets = pages.key_sheets(riddle, name)
-  for index, sheet in key_sheets {
-    io.save(picture_path(out, if index == 0 { key_name } else { "{key_name}-{index + 1}" }), sheet)
-  }
-
+  save_sheets(out, key_name, key_sheets)
   io.save(picture_path(out, riddle_name), pages.riddle_page(riddle, name))
   key_files = if key_sheets.size > 1 { "the key's sheets, {key_name}*" } else { key_name }
   io.write_stdout(
@@ -49,8 +63,38 @@ fn run(order: Order, out: cli.File?) {
   )
 }
 
+fn run_worksheet(plan: Plan, out: cli.File?) {
+  entries = worksheets.choose(plan)
+  name = plan.name()
+  if out is some(folder) { io.make_folders(folder.path()) }
+
+  // The pupils' sheets come last, so that a run that's cut short leaves none that can't be marked.
+  for index, entry in entries {
+    key_sheets = pages.key_sheets(entry.riddle, entry.order.name(), words.number(index))
+    save_sheets(out, "{name}-no{index + 1}-key", key_sheets)
+  }
+
+  answers = words.answers(name, entries)
+  io.save(picture_path(out, "{name}-answers"), pages.answers_sheet(answers))
+  starts = entries.map(entry => entry.riddle.start)
+  save_sheets(out, "{name}-pupils", pages.pupils_sheets(plan.seed, starts))
+  io.write_stdout("{answers.transcript()}Saved {name}-pupils*.svg, with its answers and keys.\n")
+}
+
+// cli stops at the first mistake, so it can't say whether a worksheet was asked for too.
+fn is_worksheet_option(argument: Str) -> Bool {
+  letters = argument.strip_prefix("-") else return false
+  letters.cut('=').0 == "-worksheet" or letters.trim_chars(flag_letters).starts_with("w")
+}
+
+fn refuse(stop: cli.Error) -> u8 {
+  is_for_worksheet = Env.args().any(argument => is_worksheet_option(argument))
+  if not is_for_worksheet or "{stop.name}" == "--worksheet" { return cli.report(stop) }
+  cli.report(cli.invalid("fruit-scales", "with --worksheet, {stop}"))
+}
+
 fn help_or_refuse(stop: cli.Error) -> u8 {
-  if stop.reason is not :help { return cli.report(stop) }
+  if stop.reason is not :help { return refuse(stop) }
   io.write_stdout(stop.help.map(line => "{line}\n").join("")) catch e { return report_failure(e) }
   0
 }
@@ -62,18 +106,23 @@ fn main() -> u8 {
   claim never uses Console except [io.write_stdout, cli.read, cli.report]
   claim Console.line never called
   claim if io.write_stdout failed _ { result == 1 }
+  claim if io.save failed _ { result == 1 and io.write_stdout never called }
 
   options = cli.read<Options>("fruit-scales", prints_help: false) catch e {
     return help_or_refuse(e)
   }
 
-  order = Order {
-    seed: options.seed else Random.below(random_seed_count),
-    grade: options.grade,
-    fruit_only: options.fruit_only,
-    distraction: options.distraction,
+  Options { fruit_only, distraction, .. } = options
+  seed = options.seed else Random.below(random_seed_count)
+  {
+    match options.worksheet {
+      some(counts) => run_worksheet(Plan { counts, seed, fruit_only, distraction }, options.out)
+      none =>
+        run(Order { seed, grade: options.grade else :easy, fruit_only, distraction }, options.out)
+    }
+  } catch e {
+    return report_failure(e)
   }
 
-  run(order, options.out) catch e { return report_failure(e) }
   0
 }

@@ -361,3 +361,234 @@ test "the pupils' page isn't saved unless every sheet of its key is" with scenar
 test "two runs can save the same sheets at once" with scenarios {
   with_tool(() => check_concurrent("-g hard -s 2563", "-g hard -s 2563"))
 }
+
+test "a worksheet's riddles get harder" with scenarios {
+  expect_printed(
+    "--worksheet 3,2,1 --seed 7",
+    """
+      Answers for worksheet-7-e3-m2-h1
+      No. 1 (easy-7001, 2 steps): 1 banana balances a weight of 2.
+         First step: On the left pan of scale B, swap 3 pears for a weight of 18.
+      No. 2 (easy-7008, 2 steps): 1 watermelon balances a weight of 7.
+         First step: On the left pan of scale A, swap 1 apple and 1 watermelon for a weight of 10.
+      No. 3 (easy-7002, 3 steps): 1 banana balances a weight of 6.
+         First step: Remove 1 lemon from both pans of scale B.
+      No. 4 (medium-7001, 4 steps): 1 strawberry balances a weight of 2.
+         First step: Remove 2 apples from both pans of scale A.
+      No. 5 (medium-7000, 5 steps): 1 strawberry and 1 lemon balance a weight of 11.
+         First step: Remove 1 strawberry from both pans of scale A.
+      No. 6 (hard-7002, 6 steps): 1 lemon and 1 apple balance a weight of 7.
+         First step: Remove 1 strawberry from both pans of scale A.
+      Saved worksheet-7-e3-m2-h1-pupils*.svg, with its answers and keys.
+
+      """,
+  )
+}
+
+test "neighbours on a worksheet have different answers" with scenarios {
+  expect_printed(
+    "-w 6,0,0 -s 61",
+    """
+      Answers for worksheet-61-e6-m0-h0
+      No. 1 (easy-61001, 2 steps): 1 lemon balances a weight of 6.
+         First step: On the left pan of scale A, swap 2 strawberries for a weight of 6.
+      No. 2 (easy-61004, 2 steps): 1 watermelon balances a weight of 4.
+         First step: On the left pan of scale B, swap 1 lemon and 2 watermelons for a weight of 11.
+      No. 3 (easy-61002, 2 steps): 1 watermelon balances a weight of 6.
+         First step: On the left pan of scale A, swap 2 lemons for 1 watermelon and a weight of 4.
+      No. 4 (easy-61000, 3 steps): 1 watermelon balances a weight of 7.
+         First step: Share each pan of scale B into 2 equal groups, and keep one.
+      No. 5 (easy-61015, 3 steps): 1 apple balances a weight of 2.
+         First step: Remove 1 pineapple from both pans of scale B.
+      No. 6 (easy-61025, 3 steps): 1 pear balances a weight of 6.
+         First step: On the left pan of scale B, swap 1 pear for 3 bananas.
+      Saved worksheet-61-e6-m0-h0-pupils*.svg, with its answers and keys.
+
+      """,
+  )
+}
+
+test "a worksheet's options apply to each riddle" with scenarios {
+  expect_printed(
+    "--worksheet 0,2,2 --seed 3 --fruit-only --distraction",
+    """
+      Answers for worksheet-3-e0-m2-h2-f-d
+      No. 1 (medium-3000-f-d, 4 steps): 1 lemon balances 2 strawberries.
+         Scale B is a distraction.
+         First step: On the left pan of scale A, swap 1 watermelon for 3 strawberries and 2 lemons.
+      No. 2 (medium-3001-f-d, 5 steps): 1 banana and 1 pear balance 8 strawberries.
+         Scale A is a distraction.
+         First step: Remove 1 pear from both pans of scale B.
+      No. 3 (hard-3003-f-d, 6 steps): 1 lemon and 1 apple balance 5 strawberries.
+         Scale C is a distraction.
+         First step: Remove 2 pears from both pans of scale A.
+      No. 4 (hard-3001-f-d, 7 steps): 1 pineapple balances 7 strawberries.
+         Scale D is a distraction.
+         First step: Share each pan of scale A into 2 equal groups, and keep one.
+      Saved worksheet-3-e0-m2-h2-f-d-pupils*.svg, with its answers and keys.
+
+      """,
+  )
+}
+
+test "a worksheet may have twelve riddles, from seed 0" with scenarios {
+  expect_printed(
+    "-w 12,0,0 -s 0 -d",
+    """
+      Answers for worksheet-0-e12-m0-h0-d
+      No. 1 (easy-5-d, 2 steps): 1 pineapple balances a weight of 7.
+         Scale A is a distraction.
+         First step: On the left pan of scale B, swap 2 pears for a weight of 12.
+      No. 2 (easy-6-d, 2 steps): 1 lemon balances a weight of 2.
+         Scale A is a distraction.
+         First step: On the left pan of scale C, swap 1 apple for 2 lemons.
+      No. 3 (easy-23-d, 2 steps): 1 pear balances a weight of 4.
+         Scale B is a distraction.
+         First step: On the left pan of scale C, swap 1 watermelon for a weight of 7.
+      No. 4 (easy-25-d, 2 steps): 1 strawberry balances a weight of 3.
+         Scale A is a distraction.
+         First step: On the left pan of scale C, swap 1 pear for a weight of 6.
+      No. 5 (easy-26-d, 2 steps): 1 pear balances a weight of 6.
+         Scale A is a distraction.
+         First step: Remove 1 pear from both pans of scale C.
+      No. 6 (easy-29-d, 2 steps): 1 lemon balances a weight of 3.
+         Scale A is a distraction.
+         First step: On the left pan of scale B, swap 1 watermelon for a weight of 6.
+      No. 7 (easy-2-d, 3 steps): 1 banana balances a weight of 4.
+         Scale C is a distraction.
+         First step: Remove 1 banana from both pans of scale A.
+      No. 8 (easy-7-d, 3 steps): 1 banana balances a weight of 2.
+         Scale C is a distraction.
+         First step: Share each pan of scale B into 2 equal groups, and keep one.
+      No. 9 (easy-3-d, 3 steps): 1 strawberry balances a weight of 4.
+         Scale A is a distraction.
+         First step: Share each pan of scale C into 3 equal groups, and keep one.
+      No. 10 (easy-8-d, 3 steps): 1 strawberry balances a weight of 2.
+         Scale B is a distraction.
+         First step: On the left pan of scale C, swap 2 watermelons for 4 strawberries and a weight of 4.
+      No. 11 (easy-9-d, 3 steps): 1 apple balances a weight of 7.
+         Scale C is a distraction.
+         First step: Remove 1 lemon from both pans of scale A.
+      No. 12 (easy-11-d, 3 steps): 1 pineapple balances a weight of 4.
+         Scale C is a distraction.
+         First step: On the left pan of scale A, swap 1 pineapple and 1 watermelon for a weight of 9.
+      Saved worksheet-0-e12-m0-h0-d-pupils*.svg, with its answers and keys.
+
+      """,
+  )
+}
+
+test "a worksheet may skip a grade, and go in a folder" with scenarios {
+  expect_printed(
+    "--worksheet 1,0,1 --seed 999967 --out week",
+    """
+      Answers for worksheet-999967-e1-m0-h1
+      No. 1 (easy-999967000, 2 steps): 1 pineapple balances a weight of 4.
+         First step: Remove 2 pineapples from both pans of scale B.
+      No. 2 (hard-999967006, 6 steps): 1 strawberry balances a weight of 2.
+         First step: Remove 1 pear from both pans of scale A.
+      Saved worksheet-999967-e1-m0-h1-pupils*.svg, with its answers and keys.
+
+      """,
+  )
+}
+
+fn saved_files() -> List<Text> {
+  var paths = List<Text>()
+  main_host().edit_disk(disk => { paths = disk.files.keys().sorted() })
+  paths
+}
+
+test "other counts or seeds, or a grade, are refused with a worksheet" with scenarios {
+  with_tool(() => {
+    for arguments in [
+      "--worksheet 5,5,3 --seed 7",
+      "--grade easy --worksheet 2,0,0 --seed 7",
+      "-w 0,0,0",
+      "-w 13,0,0",
+      "-w 1,1",
+      "-w 1,1,1,1",
+      "-w 1,,1",
+      "-w 1,1,1,",
+      "-w a,b,c",
+      "-w 1.5,0,0",
+      "-w -1,2,3",
+      "-w +1,2,3",
+      "-w 9223372036854775807,9223372036854775807,3",
+      "-w 99999999999999999999,0,0",
+      "--worksheet=",
+      "-w",
+      "-w 1,0,0 -s -1",
+      "-w 1,0,0 -s 1000000",
+      "-w 1,0,0 -s 99999999999999999999",
+      "-s 1.5 --worksheet=1,0,0",
+      "-s abc -fdw1,0,0",
+      "-w 1,0,0 -g hard",
+      "-g tricky -w 1,0,0",
+    ] {
+      refusal = run_command(arguments)
+      expect refusal.exit_code == 2 and refusal.stdout == ""
+      expect refusal.stderr.contains("--worksheet") and saved_files().is_empty()
+    }
+  })
+}
+
+test "a mistake without a worksheet isn't blamed on one" with scenarios {
+  with_tool(() => {
+    refusal = run_command(each("-s abc", "-s abc -oweek", "-s abc -o week", "-s abc --width"))
+    expect refusal.exit_code == 2 and not refusal.stderr.contains("--worksheet")
+  })
+}
+
+test "a random worksheet can be made again from its number" with scenarios {
+  with_tool(() => {
+    first = run_command("-w 2,0,0")
+    name = first.stdout.strip_prefix("Answers for worksheet-") else panic("no name was printed")
+    expect run_command("-w 2,0,0 --seed {name.cut('-').0}") == first
+  })
+}
+
+// The files of `-w 3,0,1 -s 7 -d`, in the order that they're saved.
+const worksheet_files: List<Text> = [
+  "no1-key",
+  "no2-key",
+  "no3-key",
+  "no4-key",
+  "no4-key-2",
+  "answers",
+  "pupils",
+  "pupils-2",
+].map(ending => "worksheet-7-e3-m0-h1-d-{ending}.svg")
+
+test "a worksheet saves its keys, answers and pupils' sheets, and nothing else" with scenarios {
+  with_tool(() => {
+    expect run_command("-w 3,0,1 -s 7 -d --out class/week").exit_code == 0
+    expect saved_files() == worksheet_files.map(name => "class/week/{name}").sorted()
+  })
+}
+
+test "a worksheet stops at the first file that can't be saved" with scenarios {
+  with_tool(() => {
+    at = each(0..worksheet_files.size)
+    note = "{worksheet_files[at]}/note.txt"
+    write_file(note, "A folder is in the sheet's place.\n")
+    refusal = run_command("-w 3,0,1 -s 7 -d")
+    expect refusal.exit_code == 1 and refusal.stdout == ""
+    expect refusal.stderr.contains(worksheet_files[at])
+    expect saved_files() == (worksheet_files[..at] + [note]).sorted()
+  })
+}
+
+test "no answers are printed if their sheet can't be saved" with scenarios {
+  with_tool(() => {
+    blocked = "worksheet-7-e2-m0-h0-answers.svg"
+    write_file("{blocked}/note.txt", "A folder is in the answers' place.\n")
+    refusal = run_command("--worksheet 2,0,0 --seed 7")
+    expect refusal.exit_code == 1 and refusal.stdout == "" and refusal.stderr.contains(blocked)
+  })
+}
+
+test "two runs can save worksheets to one folder at once" (is_same: Bool) with scenarios {
+  seed = if is_same { 7 } else { 8 }
+  with_tool(() => check_concurrent("-w 2,0,0 -s 7 -o class", "-w 2,0,0 -s {seed} -o class"))
+}

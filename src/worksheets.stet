@@ -13,6 +13,20 @@ type Count = Int where 0 <= it <= max_riddles
 pub data Counts { easy: Count, medium: Count, hard: Count }
   where 1 <= easy + medium + hard <= max_riddles
 
+pub Counts is Shown {
+  fn text(self) -> Text { "{@easy},{@medium},{@hard}" }
+}
+
+pub Counts is FromText {
+  misfit = "has to be three counts, such as 3,2,1, that make 1 to 12 in all"
+
+  fn read(text: Str) -> Counts? {
+    counts = text.split_text(",").map(digits => Count.of(try digits.parse_digits(10)))
+    [some(easy), some(medium), some(hard)] = counts else return none
+    if 1 <= easy + medium + hard <= max_riddles { Counts { easy, medium, hard } } else { none }
+  }
+}
+
 // What the teacher asks for. The same plan always gives the same worksheet.
 pub data Plan { counts: Counts, seed: Seed, fruit_only: Bool = false, distraction: Bool = false }
 

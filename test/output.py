@@ -4,7 +4,7 @@ import itertools
 import os
 import subprocess
 
-COMMANDS = ["--help", "-h", "-s 1 --help", "", "-g hard -s 18 -d", "-f -o class"]
+COMMANDS = ["--help", "-h", "-s 1 --help", "", "-g hard -s 18 -d", "-f -o class", "-w 2,1,0"]
 
 
 def run(command, output):
