@@ -21,6 +21,7 @@ from wording import FRUIT, LETTERS, times
 
 SVG = "{http://www.w3.org/2000/svg}"
 STEP_COUNTS = {"easy": (2, 3), "medium": (4, 5), "hard": (6, 7)}
+OPTIONS = ([], ["-f"], ["-d"], ["-f", "-d"])
 NOTES = {"changed": "changed", "source": "used for the swap", "spare": "not needed"}
 
 # The words above some cards, and each card's scale, label and look. A scale is a pair of pans.
@@ -240,10 +241,11 @@ def audit(grade, seed, flags):
     assert printed.split() == " ".join([f"Riddle {name}", *stated, question, *key, saved]).split()
 
 
-seed_count = int(sys.argv[1]) if len(sys.argv) > 1 else 10
-for case in itertools.product(STEP_COUNTS, range(seed_count), ([], ["-f"], ["-d"], ["-f", "-d"])):
-    try:
-        audit(*case)
-    except Exception:
-        print("failed on", *case, file=sys.stderr)
-        raise
+if __name__ == "__main__":
+    seed_count = int(sys.argv[1]) if len(sys.argv) > 1 else 10
+    for case in itertools.product(STEP_COUNTS, range(seed_count), OPTIONS):
+        try:
+            audit(*case)
+        except Exception:
+            print("failed on", *case, file=sys.stderr)
+            raise

@@ -1,4 +1,4 @@
-"""Measures a key's sheets as they'd print on A4, from their SVG. audit.py uses this."""
+"""Measures sheets as they'd print on A4, from their SVG. audit.py and lessons.py use this."""
 import itertools
 import math
 import re
@@ -25,9 +25,14 @@ def smallest_letters(sheet):
     return min(int(sizes[name]) for name in classes | {"text"} if name in sizes)
 
 
-def is_legible(width, height, spacing, letters):
+def is_legible(width, height, spacing, letters, apart=4.5, points=6):
     millimeters = min(190 / width, 277 / height)
-    return spacing * millimeters >= 4.5 and letters * millimeters >= 6 * POINT
+    return spacing * millimeters >= apart and letters * millimeters >= points * POINT
+
+
+def is_scaled(sheet):
+    groups = [group for card in sheet.iterfind(SVG + "g") for group in card.iter(SVG + "g")]
+    return any("scale" in group.get("transform", "") for group in groups)
 
 
 def parts(sheet):
@@ -52,8 +57,7 @@ def bottom(element):
 def check(sheets):
     spacing, letters = min(map(closest_pieces, sheets)), min(map(smallest_letters, sheets))
     for sheet in sheets:
-        groups = [group for card in sheet.iterfind(SVG + "g") for group in card.iter(SVG + "g")]
-        assert not any("scale" in group.get("transform", "") for group in groups), "a card is scaled"
+        assert not is_scaled(sheet), "a card is scaled"
         assert is_legible(*size(sheet), spacing, letters), "a sheet prints too small"
         assert all(any(one.tag == SVG + "g" for one in part) for part in parts(sheet)), "no picture"
         assert bottom(parts(sheet)[-1][-1]) + MARGIN == size(sheet)[1]
