@@ -12,6 +12,12 @@ for seed in -9223372036854775808 9223372036854775807; do
   test -s "class/monday/hard-$seed-f-d-key.svg"
 done
 
+# So is the largest worksheet.
+"$PROGRAM" --worksheet 0,0,12 --fruit-only --distraction --seed 999999 --out class/monday > first
+"$PROGRAM" -fdw 0,0,12 -s 999999 -o class/tuesday > second
+grep -q '^No. 12 (hard-' first
+cmp first second
+
 diff -r class/monday class/tuesday
 "$PROGRAM" --help | grep -q usage
 

@@ -23,6 +23,10 @@ EXTREMES = [
     ("hard", 2563, []),  # a caption of 115 letters, which is wrapped
     ("hard", 18, ["-d"]),  # a sheet that's almost as tall as one can be
 ]
+WORKSHEETS = [
+    ["-w", "3,2,1", "-s", "7"],
+    ["-w", "0,12,0", "-s", "999900", "-f", "-d"],  # the longest question, whose answer is wrapped
+]
 
 
 def image(svg, attributes):
@@ -47,6 +51,13 @@ grades = ("easy", "medium", "hard")
 for grade, seed, flags in [*itertools.product(grades, seeds, options), *EXTREMES]:
     command = [os.environ["PROGRAM"], "--grade", grade, "--seed", str(seed), *flags]
     subprocess.run(command, check=True, stdout=subprocess.DEVNULL, timeout=60)
+
+# A worksheet's keys differ from those only by their numbers, so one with two digits will do.
+for arguments in WORKSHEETS:
+    subprocess.run([os.environ["PROGRAM"], *arguments], check=True, stdout=subprocess.DEVNULL, timeout=60)
+for key in Path().glob("worksheet-*-key*.svg"):
+    if "-no10-" not in key.name:
+        key.unlink()
 
 # Each page is there twice: as markup, to measure, and as an image, for its pixels.
 pages = {path.name: path.read_text() for path in sorted(Path().glob("*.svg"))}
