@@ -10,18 +10,26 @@ Build it with `stet build`, which writes tmp/main.
     tmp/main                                            # a random easy riddle
     tmp/main --grade medium --seed 7 --out tmp/monday   # the same riddle every time
     tmp/main --grade hard --fruit-only --distraction
+    tmp/main --worksheet 3,2,1 --seed 7                 # six riddles, for a whole lesson
 
-Each run saves a page for the pupils, such as medium-7-riddle.svg, and a key for the teacher, such as
+A riddle's run saves a page for the pupils, such as medium-7-riddle.svg, and a key for the teacher, such as
 medium-7-key.svg. A long key goes on in medium-7-key-2.svg and so on, so that each sheet can be read
 on A4. Open them in a browser to print them. It also prints the riddle and its key in words.
 
 The key ends with the hidden weights. If the scales leave some of them open, so that a pupil could
 rightly find others, it says which.
 
+A worksheet has several riddles that get harder. None is another in disguise, none repeats a question
+with its answer, and neighbours have different answers. It saves a key for each, such as
+worksheet-7-e3-m2-h1-no3-key.svg, one list to mark from, worksheet-7-e3-m2-h1-answers.svg, and the
+sheets to photocopy, worksheet-7-e3-m2-h1-pupils.svg, -pupils-2.svg and so on. It also prints the
+answers, each with its first step as a hint. Twelve hard riddles can take a few seconds.
+
 | Option | What it does |
 |-|-|
 | `-g`, `--grade` | `easy` takes 2 or 3 steps, `medium` 4 or 5, and `hard` 6 or 7. The default is `easy`. These are the key's steps, and a pupil may find a shortcut (see NOTES.md). |
-| `-s`, `--seed N` | Chooses the riddle. Each page carries its grade, seed and options, as in hard-7-f-d, so it can be made again. With other options, the same seed gives a different riddle. |
+| `-w`, `--worksheet E,M,H` | Makes a worksheet of E easy, M medium and H hard riddles, 1 to 12 in all. It can't be given with `--grade`. The other options apply to each riddle. |
+| `-s`, `--seed N` | Chooses the riddle. Each page carries its grade, seed and options, as in hard-7-f-d, so it can be made again. With other options, the same seed gives a different riddle. A worksheet's seed is 0 to 999999. Its pupils' sheets carry only that, and its answers have its whole name. |
 | `-f`, `--fruit-only` | Uses no numbered weights, and asks "How many strawberries balance 1 pear?" in place of "What weight balances 1 pear?" |
 | `-d`, `--distraction` | Adds one scale that balances but isn't needed. The key says which. |
 | `-o`, `--out FOLDER` | Saves the pictures there, and not in the current folder. |
@@ -48,13 +56,25 @@ It exits with 1 if it can't save or print, and with 2 for a wrong option.
 - Each piece is listed once, and there's a separate place over the dish for each. That the fruit's
   pictures fit those places, and that the SVG puts them there, is only tested.
 
-**Proved,** of how a key is shared among sheets, given the height of its opening, steps and answer:
-- Each of those is on one sheet, in order. No sheet is too tall to read on A4, and none could have
-  taken the next as well. That the SVG has those heights, and the spacing and lettering that the
-  proof assumes, is only tested.
+**Proved,** of the riddles that are chosen for a worksheet:
+- There are as many of each grade as were asked for, easy first. The first half of each grade,
+  rounded up, have its smaller number of steps, so the steps never fall.
+- No riddle is an earlier one's twin, or repeats its question with the same answer. Neighbours have
+  different numbers for their answers. Taking out the distraction, before twins are compared, is
+  only tested.
+- Each is the riddle that its seed and the worksheet's options give alone, and no lower seed, from
+  1000 times the worksheet's, would have kept those rules. That the pupils' sheets, the answers and
+  the keys give it the same number is only tested.
+
+**Proved,** of how a key or a worksheet is shared among sheets, given the height of the key's opening,
+steps and answer, or of the worksheet's riddles:
+- Each of those is on one sheet, in order. No sheet is too tall for its teacher or pupil to read on
+  A4, and none could have taken the next as well. That the SVG has those heights, and the spacing and
+  lettering that the proof assumes, is only tested.
 
 **Proved,** of the command:
-- If it can't print, whether a riddle or the help, it exits with 1.
+- If it can't print, whether a riddle, a worksheet's answers or the help, it exits with 1.
+- If it can't save a picture, it prints no riddle or answers, and exits with 1.
 
 **Checked on every run,** and proved never to be skipped:
 - The hidden weights are positive whole numbers, and the riddle's scales have equal totals.
@@ -70,19 +90,26 @@ It exits with 1 if it can't save or print, and with 2 for a wrong option.
   Every word on the pages, and all that's printed, has to be true of those counts.
 - That each sheet of a key prints on A4 with its pieces 4.5 mm apart and its lettering at 6 points,
   or more, and that the sheets show each step once, in order. test/audit.py measures that too.
+- That a worksheet's pages and printed answers match its riddles, and that its pupils' sheets give
+  nothing away. test/lessons.py chooses the riddles again, from those that the program makes one at
+  a time, and checks every scale and word against them. It also measures the pupils' sheets, for
+  6.5 mm and 8 points, and the answers' sheet.
+- That any two easy riddles fit on a pupils' sheet, and that the answers fit on one sheet.
 - That a pupil can see it all. test/view.py draws the pages in Chromium, and checks that no piece is
   hidden or off its pan, that no card or line covers another or leaves the page, and that no line
   runs into a side margin. It's skipped where Chromium isn't installed.
 - That a riddle has two to five scales, that a fruit-only one has no numbered weight, that larger
   fruit is heavier, and that a distraction has a fruit of its own.
 - That the options are read rightly, and that a seed gives the riddle, steps and pupils' page that
-  it always has.
-- That the files are saved in the folder that was named, with the pupils' page last.
-- That a riddle is always found. The program deals scales at random until one suits.
+  it always has. A worksheet comes out the same each time too.
+- That the files are saved in the folder that was named, with the pupils' pages last.
+- That a riddle is always found. The program deals scales at random until one suits, and for a
+  worksheet it tries seeds until one does.
 
 ## The code
 In src/, pans and boards have the arithmetic and the three steps. maker deals the scales, rivals
 drops the spare ones, habits lists the steps to try, search finds the key, and riddles holds the
 rules that the result has to keep. leeway finds the open fruit, by the elimination in equations.
-words, drawing and pages present it, with the fruit and the colors in art/, and sheets decides where
-a key's sheets end.
+worksheets chooses a lesson's riddles, and twins tells whether two are the same in disguise. words,
+drawing and pages present it all, with the fruit and the colors in art/, and sheets decides where
+each sheet ends.
