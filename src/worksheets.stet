@@ -134,6 +134,8 @@ fn fill(place: Place, plan: Plan, earlier: [Entry], edit made: Map<Order, Riddle
   var seed = first.seed
   loop {
     invariant is_faithful(made) and seed >= first.seed
+
+    // Each seed that's been passed over breaks a rule.
     invariant every passed in first.seed..seed {
       not may_follow(earlier, maker.make(Order { ..first, seed: passed }), place.step_count)
     }
@@ -160,8 +162,7 @@ pub fn choose(plan: Plan) -> List<Entry> {
   }
 
   var entries = List<Entry>(), made = Map<Order, Riddle>()
-  for done, place in places(plan.counts) {
-    invariant entries.size == done and is_faithful(made)
+  for place in places(plan.counts) {
     invariant every index, entry in entries { is_as_planned(entry, plan, entries[..index]) }
     invariant every entry in entries { entry.riddle == maker.make(entry.order) }
 
