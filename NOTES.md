@@ -1,11 +1,17 @@
 # Notes
 
 ## Open questions about the spec
-None.
+- **What should `--extra` ask when the heaviest kind's weight is open?** The ticket takes the
+  heaviest kind that the first question doesn't mention. In about one medium or hard riddle in ten
+  the scales don't fix that kind's weight, so the extra question would have many right answers,
+  against rule 2. For now such a kind is passed over. So medium-1-d-x asks about apples and not
+  watermelons, and medium-13-x, whose only other kind is an open lemon, has no extra question.
+  Would the owner rather have no extra question in both cases?
 
 ## Rules that must always hold
 1. Every scale that is drawn level has exactly equal totals, in the riddle and in the key.
-2. The scales shown determine the answer, and it's the answer that the key gives.
+2. The scales shown determine the answer, and it's the answer that the key gives. That goes for an
+   extra question too.
 3. Each step removes equal things, shares into equal groups or swaps equivalents. None uses negative
    or fractional fruit.
 4. Every scale is needed, apart from the one distraction that a teacher may ask for.
@@ -19,6 +25,9 @@ None.
 11. Each number means the same riddle on a worksheet's pupils' sheets, in its answers and in its
     keys, and it's the riddle that its seed gives alone.
 12. The same counts, seed and options always give the same worksheet.
+13. With or without `--extra`, a seed gives the same scales, first question, steps and grade.
+14. The pupils' page, the key and the printed words agree on the extra question, and the pupils' page
+    never shows its answer.
 
 ## Other rules
 - The question asks for a numbered weight. A teacher may instead ask for a number of the lightest
@@ -57,6 +66,20 @@ None.
 - Making a riddle again replaces its files. A different riddle never does.
 - The folder for the pictures may be reached through a link. A link in a picture's own place is
   refused.
+
+### The extra question
+- It asks about the first question's fruit together with 4 of one more kind. No scale has 4 of that
+  kind on a pan, so the answer can't be read off. It's worded and measured like the first, with the
+  fruit from light to heavy, and its answer is their total by the hidden weights.
+- That kind is the heaviest on the scales, leaving out a distraction's own fruit, any open fruit, and
+  any that the first question mentions, which includes the fruit that its answer is counted in.
+- It has no picture and no steps, and doesn't count towards the grade. So its answer may be more
+  than a pan holds.
+- It's printed straight after the first question. On the pupils' page it's below the first answer's
+  blank, with a blank of its own. Its answer is the key's last line, printed and on the last sheet.
+- If there's no kind to take, the pupils get just the first question, and the key's last line says
+  that there's no extra one. The name ends in -x either way.
+- `--extra` with `--worksheet` is refused with an error that names both, whatever else is wrong.
 
 ### Worksheets
 - The counts are three numbers in digits, with only commas between them. Any other counts, a seed
