@@ -109,6 +109,11 @@ pub fn Riddle.grade(self) -> Grade { grade_for(@steps.size) }
 
 // The question, and just the scales that are needed.
 pub fn Riddle.without_distraction(self) -> Board {
+  claim result.asked == @start.asked and result.measure == @start.measure
+  claim every weights: Weights {
+    fits(result, weights, none) == fits(@start, weights, @distraction)
+  }
+
   index = @distraction else return @start
   Board { ..@start, scales: @start.scales[..index] + @start.scales[index + 1..] }
 }
