@@ -1,5 +1,6 @@
 // A riddle and its key in plain English, for the terminal and for the pictures' captions.
 import ./boards { Board, Place, Step }
+import ./extras
 import ./pans { Pan, Thing }
 import ./riddles { Riddle }
 import ./worksheets { Entry }
@@ -16,14 +17,27 @@ pub fn contents(pan: Pan) -> Text {
   if parts.is_empty() { last } else { "{parts.join(", ")} and {last}" }
 }
 
-pub fn balance(left: Pan, right: Pan) -> Text {
+fn balances_with(left: Pan, right: Str) -> Text {
   verb = if left.piece_count() == 1 { "balances" } else { "balance" }
-  "{contents(left)} {verb} {contents(right)}"
+  "{contents(left)} {verb} {right}"
 }
+
+pub fn balance(left: Pan, right: Pan) -> Text { balances_with(left, contents(right)) }
 
 pub fn question(board: Board) -> Text {
   if board.measure is :unit { return "What weight balances {contents(board.asked)}?" }
   "How many {board.measure.plural} balance {contents(board.asked)}?"
+}
+
+// Returns none if the riddle can't have one.
+pub fn extra_question(riddle: Riddle) -> Text? {
+  extra = try extras.find(riddle)
+  "Extra: {question(Board { ..riddle.start, asked: extra.asked })}"
+}
+
+fn extra_answer(riddle: Riddle) -> Text {
+  extra = extras.find(riddle) else return "This riddle has no extra question."
+  "Extra answer: {balances_with(extra.asked, amount(riddle.start.measure, extra.answer))}."
 }
 
 fn place_name(place: Place) -> Text {
@@ -96,20 +110,29 @@ pub fn hidden_weights(riddle: Riddle) -> List<Text> {
   [listed, "Other weights would also fit for: {open.join(", ")}. The answer stays the same."]
 }
 
-pub fn transcript(riddle: Riddle) -> Text {
+// The lines that end the key.
+pub fn closing(riddle: Riddle, with_extra: Bool) -> List<Text> {
+  var lines = hidden_weights(riddle)
+  if with_extra { lines.push(extra_answer(riddle)) }
+  lines
+}
+
+pub fn transcript(riddle: Riddle, with_extra: Bool = false) -> Text {
   var text = ""
   for index, scale in riddle.start.scales {
     text.add("Scale {letter(index)}: {balance(scale.left, scale.right)}.\n")
   }
 
-  text.add("{question(riddle.start)}\n\nKey ({grading(riddle)})\n{opening(riddle)}\n")
+  text.add("{question(riddle.start)}\n")
+  if with_extra and extra_question(riddle) is some(extra) { text.add("{extra}\n") }
+  text.add("\nKey ({grading(riddle)})\n{opening(riddle)}\n")
   for index, step in riddle.steps {
     said = caption(riddle.boards[index], step)
     text.add("{index + 1}. {said.action}\n   {said.reason}\n")
   }
 
   end = conclusion(riddle)
-  text + "{end.action}\n   {end.reason}\n{hidden_weights(riddle).join("\n")}\n"
+  text + "{end.action}\n   {end.reason}\n{closing(riddle, with_extra).join("\n")}\n"
 }
 
 // What a worksheet calls the riddle at this index.

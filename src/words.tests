@@ -1,4 +1,5 @@
 import ./boards { Swap }
+import ./maker { Order }
 import ./notation { board, pan }
 import ./worksheets { Counts, Plan }
 
@@ -53,6 +54,27 @@ test "the key names the distraction" {
   start = board("pear = 2 lemon, 2 lemon = 6", "lemon")
   riddle = Riddle.of([1, 3, 1, 1, 6, 1, 1, 1], start, [:share(1, 2)], 0)
   expect opening(riddle) == "Scale A is a distraction. It balances, but it isn't needed."
+}
+
+test "an extra question is worded and measured like the first" {
+  riddle = maker.make(Order { seed: 2, grade: :easy, fruit_only: true })
+  expect extra_question(riddle) == "Extra: How many strawberries balance 4 bananas and 1 pineapple?"
+  expect extra_answer(riddle) == "Extra answer: 4 bananas and 1 pineapple balance 14 strawberries."
+}
+
+test "an extra question adds a line after the first, and a last line, and changes no other" {
+  riddle = maker.make(Order { seed: 1, grade: :medium, distraction: true })
+  var lines = transcript(riddle).lines().map(line => "{line}")
+  expect lines[3] == question(riddle.start) and lines[lines.size - 1].starts_with("Other weights ")
+  lines.insert(4, "Extra: What weight balances 4 apples and 1 pineapple?")
+  lines.push("Extra answer: 4 apples and 1 pineapple balance a weight of 32.")
+  expect transcript(riddle, with_extra: true) == lines.join("\n") + "\n"
+}
+
+test "only the key says that there's no extra question" {
+  riddle = maker.make(Order { seed: each(11, 13), grade: :medium })
+  expect transcript(riddle, with_extra: true)
+    == transcript(riddle) + "This riddle has no extra question.\n"
 }
 
 test "a worksheet's answers give each riddle's name, answer, distraction and first step" {
