@@ -76,8 +76,12 @@ fn page(name: Str, width: Int, height: Int, body: [Html]) -> Text {
   svg.xml()
 }
 
+fn answer_blank(middle: Int, y: Int) -> List<Html> {
+  [line("end", middle - 50, y, "Answer"), blank(middle - 40, y + 2, 170)]
+}
+
 // The pupil's page. `name` says which riddle it is, so that it can be matched with its key.
-pub fn riddle_page(riddle: Riddle, name: Str) -> Text {
+pub fn riddle_page(riddle: Riddle, name: Str, with_extra: Bool = false) -> Text {
   width = page_width(2)
   middle = width / 2
   height = card_height(loads(riddle.start)) + gap
@@ -102,8 +106,14 @@ pub fn riddle_page(riddle: Riddle, name: Str) -> Text {
   card = Card { label: "", look: :question, picture: drawing.question_scale(riddle.start.asked) }
   body.push(placed(card, middle - card_width / 2, y, height))
   y += height + 64
-  body.push(line("end", middle - 50, y, "Answer"))
-  body.push(blank(middle - 40, y + 2, 170))
+  body.append(answer_blank(middle, y))
+  if with_extra and words.extra_question(riddle) is some(extra) {
+    // In the first question's bold type, a long one wouldn't fit between the margins.
+    body.push(line("middle", middle, y + 70, extra))
+    y += 130
+    body.append(answer_blank(middle, y))
+  }
+
   body.push(line("small", margin, y + 50, name))
   page(title, width, y + 50 + margin, body)
 }
@@ -187,7 +197,7 @@ fn board_part(caption: Caption, board: Board, step: Step?, distraction: Size?) -
   Part { caption, cards, card_height: card_height(shown) }
 }
 
-fn key_parts(riddle: Riddle) -> List<Part> {
+fn key_parts(riddle: Riddle, with_extra: Bool) -> List<Part> {
   opening = Caption { action: words.question(riddle.start), reason: words.opening(riddle) }
   var parts: List<Part> = [board_part(opening, riddle.start, none, riddle.distraction)]
   for index, step in riddle.steps {
@@ -200,7 +210,7 @@ fn key_parts(riddle: Riddle) -> List<Part> {
     caption: words.conclusion(riddle),
     cards: [Card { label: "Question", look: :solved, picture: drawing.level_scale(riddle.solved) }],
     card_height: card_height([riddle.solved.left, riddle.solved.right]),
-    notes: words.hidden_weights(riddle),
+    notes: words.closing(riddle, with_extra),
   })
 
   parts
@@ -215,9 +225,14 @@ fn key_sheet(heading: Str, parts: [Part]) -> Text {
 }
 
 // The teacher's sheets, which redraw the scales after each step. A worksheet's riddle has a number.
-pub fn key_sheets(riddle: Riddle, name: Str, number: Str? = none) -> List<Text> {
+pub fn key_sheets(
+  riddle: Riddle,
+  name: Str,
+  number: Str? = none,
+  with_extra: Bool = false,
+) -> List<Text> {
   label = if number is some(shown) { "{shown}: Riddle" } else { "Riddle" }
-  parts = key_parts(riddle)
+  parts = key_parts(riddle, with_extra)
   divided = sheets.divide(:teacher, parts.map(part => part.height()), key_top + margin)
   var drawn = List<Text>()
   for index, sheet in divided {

@@ -97,6 +97,42 @@ test "a numbered key has its number on every sheet, and is otherwise the same" {
   expect plain.all(sheet => sheet.count(">Riddle name ") == 1)
 }
 
+test "an extra question is below the first answer's blank, with its own and no picture" {
+  riddle = maker.make(Order { seed: 7, grade: :easy })
+  svg = riddle_page(riddle, "name", with_extra: true)
+  expect lines_in(svg)[3..] == [
+    "What weight balances 1 banana?",
+    "Answer",
+    "Extra: What weight balances 1 banana and 4 pears?",
+    "Answer",
+    "name",
+  ]
+
+  expect svg.count("class='blank'") == 3 and scales_in(svg) == expected(riddle.start)
+}
+
+test "with no kind to take, the pupil's page has just the first question" {
+  riddle = maker.make(Order { seed: each(11, 13), grade: :medium })
+  expect riddle_page(riddle, "name", with_extra: true) == riddle_page(riddle, "name")
+}
+
+test "the extra answer is the last line of the key's last sheet, and adds no picture" {
+  (order, last_line) = each(
+    (Order { seed: 7, grade: :easy }, "Extra answer: 1 banana and 4 pears balance a weight of 30."),
+    (
+      Order { seed: 8, grade: :hard },
+      "Extra answer: 1 pear, 1 pineapple and 4 watermelons balance a weight of 44.",
+    ),
+    (Order { seed: 13, grade: :medium }, "This riddle has no extra question."),
+  )
+
+  riddle = maker.make(order)
+  plain = key_sheets(riddle, "name")
+  drawn = key_sheets(riddle, "name", with_extra: true)
+  expect drawn.flat_map(svg => lines_in(svg)) == plain.flat_map(svg => lines_in(svg)) + [last_line]
+  expect drawn.flat_map(svg => scales_in(svg)) == plain.flat_map(svg => scales_in(svg))
+}
+
 test "the answers' sheet has the lines that are printed, and no others" {
   plan = Plan { counts: Counts { easy: 2, medium: 1, hard: 0 }, seed: 7, distraction: true }
   answers = words.answers(plan.name(), worksheets.choose(plan))
