@@ -13,12 +13,14 @@ data Options {
   seed: Int?,          // which riddle or worksheet to make, if not a random one
   fruit_only: Bool,    // use no numbered weights, and ask how many of the lightest fruit
   distraction: Bool,   // add one scale that balances but isn't needed
+  extra: Bool,         // add a second question about the same scales, for pupils who finish early
   out: cli.File?,      // the folder to save the pictures in, if not this one
 }
   where worksheet is none or grade is none,
     "--grade can't be given, since the counts set the grades",
     worksheet is none or seed is not some(given) or Seed.of(given) is not none,
-    "--seed has to be from 0 to 999999"
+    "--seed has to be from 0 to 999999",
+    worksheet is none or not extra  // `refuse` has the words for this.
 
 Options is cli.Cli {
   grade as "-g --grade",
@@ -26,6 +28,7 @@ Options is cli.Cli {
   seed as "-s --seed N",
   fruit_only as "-f --fruit-only",
   distraction as "-d --distraction",
+  extra as "-x --extra",
   out as "-o --out FOLDER"
 }
 
@@ -33,7 +36,7 @@ Options is cli.Cli {
 const random_seed_count = 1_000_000
 
 // The options that may come before -w in one argument, as in -fdw.
-const flag_letters = ascii_set("fd")
+const flag_letters = ascii_set("fdx")
 
 fn picture_path(out: cli.File?, name: Str) -> Path {
   if out is some(folder) { "{folder.path()}/{name}.svg" } else { "./{name}.svg" }
@@ -46,21 +49,20 @@ fn save_sheets(out: cli.File?, name: Str, sheets: [Text]) {
   }
 }
 
-fn run(order: Order, out: cli.File?) {
+fn run(order: Order, with_extra: Bool, out: cli.File?) {
   riddle = maker.make(order)
-  name = order.name()
+  name = "{order.name()}{if with_extra { "-x" } else { "" }}"
   riddle_name = "{name}-riddle"
   key_name = "{name}-key"
   if out is some(folder) { io.make_folders(folder.path()) }
 
   // The key comes first, so that a run that's cut short leaves no riddle without one.
-  key_sheets = pages.key_sheets(riddle, name)
+  key_sheets = pages.key_sheets(riddle, name, with_extra: with_extra)
   save_sheets(out, key_name, key_sheets)
-  io.save(picture_path(out, riddle_name), pages.riddle_page(riddle, name))
+  io.save(picture_path(out, riddle_name), pages.riddle_page(riddle, name, with_extra))
   key_files = if key_sheets.size > 1 { "the key's sheets, {key_name}*" } else { key_name }
-  io.write_stdout(
-    "Riddle {name}\n{words.transcript(riddle)}\nSaved {riddle_name}.svg and {key_files}.svg.\n"
-  )
+  transcript = words.transcript(riddle, with_extra)
+  io.write_stdout("Riddle {name}\n{transcript}\nSaved {riddle_name}.svg and {key_files}.svg.\n")
 }
 
 fn run_worksheet(plan: Plan, out: cli.File?) {
@@ -87,8 +89,22 @@ fn is_worksheet_option(argument: Str) -> Bool {
   letters.cut('=').0 == "-worksheet" or letters.trim_chars(flag_letters).starts_with("w")
 }
 
+fn is_extra_option(argument: Str) -> Bool {
+  letters = argument.strip_prefix("-") else return false
+  letters.cut('=').0 == "-extra" or letters.bytes[..letters.skip(0, flag_letters)].has('x')
+}
+
 fn refuse(stop: cli.Error) -> u8 {
   is_for_worksheet = Env.args().any(argument => is_worksheet_option(argument))
+  if is_for_worksheet and Env.args().any(argument => is_extra_option(argument)) {
+    return cli.report(
+      cli.invalid(
+        "fruit-scales",
+        "--extra can't be given with --worksheet, which already has harder riddles",
+      )
+    )
+  }
+
   if not is_for_worksheet or "{stop.name}" == "--worksheet" { return cli.report(stop) }
   cli.report(cli.invalid("fruit-scales", "with --worksheet, {stop}"))
 }
@@ -112,13 +128,15 @@ fn main() -> u8 {
     return help_or_refuse(e)
   }
 
-  Options { fruit_only, distraction, .. } = options
+  Options { fruit_only, distraction, extra, .. } = options
   seed = options.seed else Random.below(random_seed_count)
   {
     match options.worksheet {
       some(counts) => run_worksheet(Plan { counts, seed, fruit_only, distraction }, options.out)
-      none =>
-        run(Order { seed, grade: options.grade else :easy, fruit_only, distraction }, options.out)
+      none => {
+        order = Order { seed, grade: options.grade else :easy, fruit_only, distraction }
+        run(order, extra, options.out)
+      }
     }
   } catch e {
     return report_failure(e)
