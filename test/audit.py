@@ -3,7 +3,7 @@
 
 It counts what's drawn, and uses linear algebra where the program searches for rival weights.
 Every word on the pages, and all that's printed, has to be true of those counts.
-Give it a number to try that many seeds of each kind of riddle.
+Give it a number to try that many seeds of each kind of riddle. Each is made with and without -x.
 """
 import glob
 import itertools
@@ -190,7 +190,19 @@ def check_captions(rows, end, spare):
     assert end.words in wording.conclusions(rows[-1].scales, *end.scales), end.words
 
 
+def extra_for(needed, asked, measure, weights):
+    """Returns the extra question as a level scale, or None if no kind gives one that has one answer."""
+    kinds = {kind for left, right in needed for kind in left + right} - {*asked, measure, "unit"}
+    for kind in sorted(kinds, key=weights.get, reverse=True):
+        pan = asked + Counter({kind: 4})
+        extra = pan, Counter({measure: sum(weights[fruit] * pan[fruit] for fruit in pan)})
+        if implies(needed, extra):
+            return extra
+    return None
+
+
 def audit(grade, seed, flags):
+    """Returns the key's rows, which have the scales, the first question and the steps."""
     name = "".join([f"{grade}-{seed}", *flags])
     command = [os.environ["PROGRAM"], "--grade", grade, "--seed", str(seed), *flags]
     printed = subprocess.run(command, check=True, capture_output=True, text=True, timeout=60).stdout
@@ -202,7 +214,8 @@ def audit(grade, seed, flags):
     assert len(scales) >= 2 and not empty and solved[0] == asked
     assert rows[0].scales == scales + posed.scales and len(rows) - 1 in STEP_COUNTS[grade]
 
-    weights = {fruit: int(weight) for fruit, weight in re.findall(r"(\w+) (\d+)", hidden.words)}
+    listing = hidden.words.split(".")[0]
+    weights = {fruit: int(weight) for fruit, weight in re.findall(r"(\w+) (\d+)", listing)}
     check_key([row.scales for row in rows], solved, {"unit": 1, **weights})
 
     shown = sum(sum(scales, solved), Counter())
@@ -211,12 +224,21 @@ def audit(grade, seed, flags):
     spare = [LETTERS[i] for i in range(len(scales)) if implies(scales[:i] + scales[i + 1:], solved)]
     assert len(spare) == flags.count("-d")
 
+    extra_questions, extra_answers = [], []
+    if "-x" in flags:
+        needed = [scale for letter, scale in zip(LETTERS, scales) if letter not in spare]
+        extra = extra_for(needed, asked, measure, weights)
+        for kind in extra[0] - asked if extra else []:
+            assert all(pan[kind] < 4 for scale in scales for pan in scale), "it can be read off a scale"
+        extra_questions, *extra_answers = wording.extra_lines(extra)
+
     # The pupil's page has these words and no others, so it gives nothing away.
     question = wording.question(asked, measure)
     premise = "These scales balance. Fruits of the same kind weigh the same."
     assert given.words == f"Fruit on the Scales Name {premise}"
     assert given.labels == list(LETTERS[:len(scales)]) and set(given.looks) == {"plain"}
-    assert (posed.words, posed.labels, foot.words) == (question, [None], f"Answer {name}")
+    assert (posed.words, posed.labels) == (question, [None])
+    assert foot.words == " ".join(["Answer", *(f"{line} Answer" for line in extra_questions), name])
 
     grading = f"({grade}, {len(rows) - 1} steps)"
     opening = "Every scale is needed."
@@ -232,20 +254,22 @@ def audit(grade, seed, flags):
     assert measure == "unit" or listed[measure] == 1
     as_listed = {fruit: (Counter([fruit]), Counter({measure: listed[fruit]})) for fruit in listed}
     open_fruit = [fruit for fruit in listed if not implies(scales, as_listed[fruit])]
-    assert hidden.words == wording.hidden_weights(listed, measure, open_fruit)
+    assert hidden.words == " ".join([wording.hidden_weights(listed, measure, open_fruit), *extra_answers])
 
     stated = [f"Scale {LETTERS[i]}: {wording.balance(*scale)}." for i, scale in enumerate(scales)]
     key = [f"Key {grading}", opening, *(section.words for section in [*rows[1:], end, hidden])]
     key_files = f"the key's sheets, {name}-key*.svg" if len(titles) > 1 else f"{name}-key.svg"
     saved = f"Saved {name}-riddle.svg and {key_files}."
-    assert printed.split() == " ".join([f"Riddle {name}", *stated, question, *key, saved]).split()
+    lines = [f"Riddle {name}", *stated, question, *extra_questions, *key, saved]
+    assert printed.split() == " ".join(lines).split()
+    return rows
 
 
 if __name__ == "__main__":
     seed_count = int(sys.argv[1]) if len(sys.argv) > 1 else 10
-    for case in itertools.product(STEP_COUNTS, range(seed_count), OPTIONS):
+    for grade, seed, flags in itertools.product(STEP_COUNTS, range(seed_count), OPTIONS):
         try:
-            audit(*case)
+            assert audit(grade, seed, flags) == audit(grade, seed, [*flags, "-x"]), "-x changed the riddle"
         except Exception:
-            print("failed on", *case, file=sys.stderr)
+            print("failed on", grade, seed, flags, file=sys.stderr)
             raise

@@ -10,6 +10,11 @@ for seed in -9223372036854775808 9223372036854775807; do
   cmp first second
   test -s "class/monday/hard-$seed-f-d-riddle.svg"
   test -s "class/monday/hard-$seed-f-d-key.svg"
+
+  "$PROGRAM" --grade hard --fruit-only --distraction --extra --seed $seed --out class/monday > first
+  "$PROGRAM" -fdx -g hard -s $seed -o class/tuesday > second
+  cmp first second
+  test -s "class/monday/hard-$seed-f-d-x-riddle.svg"
 done
 
 # So is the largest worksheet.

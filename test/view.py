@@ -22,6 +22,9 @@ EXTREMES = [
     ("hard", 21, ["-f", "-d"]),  # a pan of twelve pieces, and five scales
     ("hard", 2563, []),  # a caption of 115 letters, which is wrapped
     ("hard", 18, ["-d"]),  # a sheet that's almost as tall as one can be
+    ("medium", -2**63, ["-f", "-d", "-x"]),  # the longest name of all
+    ("medium", 34, ["-f", "-x"]),  # the longest extra question
+    ("medium", 5, ["-f", "-x"]),  # a last line that takes the answer to another sheet
 ]
 WORKSHEETS = [
     ["-w", "3,2,1", "-s", "7"],

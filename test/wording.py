@@ -77,3 +77,11 @@ def hidden_weights(weights, measure, open_fruit):
     listed = ", ".join(f"{fruit} {weight}" for fruit, weight in weights.items())
     others = f" Other weights would also fit for: {', '.join(open_fruit)}. The answer stays the same."
     return f"{opening}: {listed}.{others if open_fruit else ''}"
+
+
+def extra_lines(extra):
+    """Returns the lines that pose an extra question, which is a level scale or None, and its answer."""
+    if not extra:
+        return [], "This riddle has no extra question."
+    [measure] = extra[1]
+    return [f"Extra: {question(extra[0], measure)}"], f"Extra answer: {balance(*extra)}."
