@@ -10,6 +10,7 @@ Build it with `stet build`, which writes tmp/main.
     tmp/main                                            # a random easy riddle
     tmp/main --grade medium --seed 7 --out tmp/monday   # the same riddle every time
     tmp/main --grade hard --fruit-only --distraction
+    tmp/main --seed 7 --extra                           # with a second question, for quick pupils
     tmp/main --worksheet 3,2,1 --seed 7                 # six riddles, for a whole lesson
 
 A riddle's run saves a page for the pupils, such as medium-7-riddle.svg, and a key for the teacher, such as
@@ -18,6 +19,11 @@ on A4. Open them in a browser to print them. It also prints the riddle and its k
 
 The key ends with the hidden weights. If the scales leave some of them open, so that a pupil could
 rightly find others, it says which.
+
+An extra question asks about the first question's fruit together with 4 of one more kind: the heaviest
+that the first doesn't mention, of those whose weight the scales fix. It has no picture or steps, and
+its answer is the key's last line. Some medium and hard riddles have no such kind. Then the pupils get
+just the first question, and the key says so.
 
 A worksheet has several riddles that get harder. None is another in disguise, none repeats a question
 with its answer, and neighbours have different answers. It saves a key for each, such as
@@ -28,10 +34,11 @@ answers, each with its first step as a hint. Twelve hard riddles can take a few 
 | Option | What it does |
 |-|-|
 | `-g`, `--grade` | `easy` takes 2 or 3 steps, `medium` 4 or 5, and `hard` 6 or 7. The default is `easy`. These are the key's steps, and a pupil may find a shortcut (see NOTES.md). |
-| `-w`, `--worksheet E,M,H` | Makes a worksheet of E easy, M medium and H hard riddles, 1 to 12 in all. It can't be given with `--grade`. The other options apply to each riddle. |
-| `-s`, `--seed N` | Chooses the riddle. Each page carries its grade, seed and options, as in hard-7-f-d, so it can be made again. With other options, the same seed gives a different riddle. A worksheet's seed is 0 to 999999. Its pupils' sheets carry only that, and its answers have its whole name. |
+| `-w`, `--worksheet E,M,H` | Makes a worksheet of E easy, M medium and H hard riddles, 1 to 12 in all. It can't be given with `--grade` or `--extra`. The other options apply to each riddle. |
+| `-s`, `--seed N` | Chooses the riddle. Each page carries its grade, seed and options, as in hard-7-f-d, so it can be made again. With `-f` or `-d`, the same seed gives a different riddle. A worksheet's seed is 0 to 999999. Its pupils' sheets carry only that, and its answers have its whole name. |
 | `-f`, `--fruit-only` | Uses no numbered weights, and asks "How many strawberries balance 1 pear?" in place of "What weight balances 1 pear?" |
 | `-d`, `--distraction` | Adds one scale that balances but isn't needed. The key says which. |
+| `-x`, `--extra` | Adds a second question about the same scales, for pupils who finish early. The riddle is the one that the seed gives without it, and its name ends in -x. |
 | `-o`, `--out FOLDER` | Saves the pictures there, and not in the current folder. |
 
 It exits with 1 if it can't save or print, and with 2 for a wrong option.
@@ -51,6 +58,13 @@ It exits with 1 if it can't save or print, and with 2 for a wrong option.
 - Of the riddle's fruit, those found to be open are just those that other positive weights, fitting
   all of the scales, would give another weight. That includes weights that aren't whole, which the
   proof takes as whole numbers of a smaller unit. Putting the list into words is only tested.
+
+**Proved,** of an extra question before it's put into words:
+- The scales determine its answer, without the distraction: any positive weights that fit them give
+  that answer, which is the total by the hidden weights.
+- It asks about the first question's fruit and 4 of the heaviest kind that may be taken: one that
+  the first question doesn't mention, and whose weight the needed scales fix. There's no extra
+  question only if there's no such kind. Listing the kinds that are on the scales is only tested.
 
 **Proved,** of how a pan's pile is laid out:
 - Each piece is listed once, and there's a separate place over the dish for each. That the fruit's
@@ -88,6 +102,9 @@ steps and answer, or of the worksheet's riddles:
 - That the pictures and the words match the riddle. test/audit.py counts the fruit in the SVG files,
   and checks the rules again from those counts alone, with a search of its own for a shorter key.
   Every word on the pages, and all that's printed, has to be true of those counts.
+- That `--extra` leaves the scales, first question, steps and grade as they were, that the pages and
+  the printed words agree on the extra question, and that its answer isn't on the pupils' page and
+  can't be read off a scale. test/audit.py makes each riddle both ways, and chooses the kind again.
 - That each sheet of a key prints on A4 with its pieces 4.5 mm apart and its lettering at 6 points,
   or more, and that the sheets show each step once, in order. test/audit.py measures that too.
 - That a worksheet's pages and printed answers match its riddles, and that its pupils' sheets give
@@ -109,7 +126,7 @@ steps and answer, or of the worksheet's riddles:
 ## The code
 In src/, pans and boards have the arithmetic and the three steps. maker deals the scales, rivals
 drops the spare ones, habits lists the steps to try, search finds the key, and riddles holds the
-rules that the result has to keep. leeway finds the open fruit, by the elimination in equations.
-worksheets chooses a lesson's riddles, and twins tells whether two are the same in disguise. words,
-drawing and pages present it all, with the fruit and the colors in art/, and sheets decides where
-each sheet ends.
+rules that the result has to keep. leeway finds the open fruit, by the elimination in equations,
+and extras chooses the extra question. worksheets chooses a lesson's riddles, and twins tells whether
+two are the same in disguise. words, drawing and pages present it all, with the fruit and the colors
+in art/, and sheets decides where each sheet ends.
