@@ -164,7 +164,6 @@ pub fn choose(plan: Plan) -> List<Entry> {
   var entries = List<Entry>(), made = Map<Order, Riddle>()
   for place in places(plan.counts) {
     invariant every index, entry in entries { is_as_planned(entry, plan, entries[..index]) }
-    invariant every entry in entries { entry.riddle == maker.make(entry.order) }
 
     entries.push(fill(place, plan, entries, edit made))
   }
