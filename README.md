@@ -44,47 +44,53 @@ answers, each with its first step as a hint. Twelve hard riddles can take a few 
 It exits with 1 if it can't save or print, and with 2 for a wrong option.
 
 ## How sure it is
+Two jobs that several of these rules rely on are only tested. One is putting a riddle and its key
+into words and pictures. The other is listing the kinds of fruit in a riddle, from which the open
+fruit and the extra question's kind are chosen.
+
 **Proved,** of every riddle before it's drawn or put into words:
 - Each row of the key follows from the one before by just the removal, sharing or swap that its step
-  names, with whole fruit that's really there. Putting that step into words is only tested.
+  names, with whole fruit that's really there.
 - No step can unbalance a level scale or change the weight in the question's pan, whatever the fruit
   weighs. So if the riddle's scales have equal totals, all of the key's do.
 - The scales determine the answer, without the distraction: any whole-number weights that fit them
-  give the answer on the key's last scale.
-- The key keeps the two habits in NOTES.md, and no shorter key keeps them without overfilling a pan.
-  That holds for every grade and option.
+  give the answer on the key's last scale. That the key has no use for the distraction is checked on
+  every run.
+- The key keeps two habits: it removes what a scale's pans have in common before another step uses
+  that scale, and it never swaps away what the answer is measured in. No shorter key keeps them
+  without overfilling a pan.
 - A pan only ever holds whole counts, and none is negative. It has at most 12 pieces, and its
   numbered weight is at most 99.
-- Of the riddle's fruit, those found to be open are just those that other positive weights, fitting
-  all of the scales, would give another weight. That includes weights that aren't whole, which the
-  proof takes as whole numbers of a smaller unit. Putting the list into words is only tested.
+- A fruit is listed as open exactly when it could have another weight with all of the scales still
+  level. The other weights have to be positive, but needn't be whole.
 
 **Proved,** of an extra question before it's put into words:
 - The scales determine its answer, without the distraction: any positive weights that fit them give
   that answer, which is the total by the hidden weights.
-- It asks about the first question's fruit and 4 of the heaviest kind that may be taken: one that
-  the first question doesn't mention, and whose weight the needed scales fix. There's no extra
-  question only if there's no such kind. Listing the kinds that are on the scales is only tested.
+- It asks about the first question's fruit and 4 of one more kind. That kind is the heaviest that
+  the first question doesn't mention, of those whose weight the scales fix without the distraction.
+  If there's such a kind, there's an extra question.
 
 **Proved,** of how a pan's pile is laid out:
-- Each piece is listed once, and there's a separate place over the dish for each. That the fruit's
-  pictures fit those places, and that the SVG puts them there, is only tested.
+- Every piece on the pan gets a place of its own over the dish, and none is left out or added. That
+  the fruit's pictures fit those places, and that the SVG puts them there, is only tested.
 
 **Proved,** of the riddles that are chosen for a worksheet:
 - There are as many of each grade as were asked for, easy first. The first half of each grade,
   rounded up, have its smaller number of steps, so the steps never fall.
-- No riddle is an earlier one's twin, or repeats its question with the same answer. Neighbours have
-  different numbers for their answers. Taking out the distraction, before twins are compared, is
-  only tested.
-- Each is the riddle that its seed and the worksheet's options give alone, and no lower seed, from
-  1000 times the worksheet's, would have kept those rules. That the pupils' sheets, the answers and
-  the keys give it the same number is only tested.
+- No riddle is an earlier one with its fruit renamed or its scales and pans rearranged. Taking out
+  the distraction, before they're compared, is only tested.
+- No riddle repeats an earlier question with the same answer, and neighbours have different numbers
+  for their answers.
+- Each is the riddle that its seed and the worksheet's options give alone. The search for it takes
+  the first seed that keeps those rules, counting from 1000 times the worksheet's. That the pupils'
+  sheets, the answers and the keys give it the same number is only tested.
 
-**Proved,** of how a key or a worksheet is shared among sheets, given the height of the key's opening,
-steps and answer, or of the worksheet's riddles:
-- Each of those is on one sheet, in order. No sheet is too tall for its teacher or pupil to read on
-  A4, and none could have taken the next as well. That the SVG has those heights, and the spacing and
-  lettering that the proof assumes, is only tested.
+**Proved,** of how a key or a worksheet is shared among sheets. A part is a key's opening, a step or
+its answer, or one of a worksheet's riddles.
+- Each part stays whole on one sheet, in order, and a new sheet begins only when the next won't fit.
+- No sheet is too tall to read on A4. That each part fits on a sheet by itself is checked on every
+  run. That the SVG has the heights, spacing and lettering that the proof assumes is only tested.
 
 **Proved,** of the command:
 - If it can't print, whether a riddle, a worksheet's answers or the help, it exits with 1.
@@ -103,8 +109,9 @@ steps and answer, or of the worksheet's riddles:
   and checks the rules again from those counts alone, with a search of its own for a shorter key.
   Every word on the pages, and all that's printed, has to be true of those counts.
 - That `--extra` leaves the scales, first question, steps and grade as they were, that the pages and
-  the printed words agree on the extra question, and that its answer isn't on the pupils' page and
-  can't be read off a scale. test/audit.py makes each riddle both ways, and chooses the kind again.
+  the printed words agree on the extra question, and that neither the pupils' page nor any one scale
+  states its answer. A numbered weight may still have the same number by chance, as in easy-76-x.
+  test/audit.py makes each riddle both ways, and chooses the kind again.
 - That each sheet of a key prints on A4 with its pieces 4.5 mm apart and its lettering at 6 points,
   or more, and that the sheets show each step once, in order. test/audit.py measures that too.
 - That a worksheet's pages and printed answers match its riddles, and that its pupils' sheets give
