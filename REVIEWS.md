@@ -37,3 +37,44 @@ No bug found.
 
 The shortcuts that NOTES.md allows (medium-61), and keys that end on an untidy scale (medium-137),
 are as it describes. The owner has settled those.
+
+## 2027-01-07, a second look (9958da1)
+No bug found. The four points above still stand.
+
+### What was tried
+- Every easy riddle that a random seed can give, which is a million with each choice of `-f` and
+  `-d`, and also 400,000 medium and 40,000 hard ones. A throwaway `main` ran the same modules in a
+  loop, with the extra question. A separate checker replayed each key from its words, and checked the
+  totals, the order of weights, the distraction's own fruit and the extra question. None was wrong,
+  and none panicked.
+- Old seeds, against builds of three earlier commits. 2,400 riddles have the steps and pupils' page
+  that they had at 6f79708, and all of the output that they had at fb98714 and 7401f6a. A worksheet
+  for each of the 454 allowed counts is the same, byte for byte, as before `--extra`.
+- 21 sheets printed to PDF in Chromium, and measured there. Each took one page. On A4 the tallest
+  key had 4.51 mm and 6.07 points, and the tallest pupils' sheet 6.52 mm and 8.78 points. On US
+  Letter, which isn't promised, they're about 6% smaller.
+- test/view.py on 369 pages, most of them new, with the longest captions from the run above.
+  test/lessons.py on 36 new worksheets.
+- 400 worksheet runs that were sent a signal at a random moment, 61 of them while saving. No picture
+  was cut short, and no pupils' sheet was left without its keys and answers. Running again gave the
+  whole set, and removed any temporary file.
+- About 110 odd names and layouts for `--out` and the current folder, such as wildcards, bytes that
+  aren't text, `..` after a link, a loop of links, and a pipe or a hard link in a picture's place.
+
+### For the owner to decide
+5. **A browser's footer can tell pupils the grades, and that there's a distraction.** README.md says
+   to print from a browser. After `-w 3,2,1 -s 7 -d`, Chromium's default footer puts the file's name,
+   worksheet-7-e3-m2-h1-d-pupils.svg, on the pupils' sheet. The sheet itself gives nothing away, and
+   the ticket chose the name. README.md could tell teachers to turn headers and footers off.
+6. **In a fruit-only riddle, trying whole numbers can do without a "needed" scale.** In `-s 298 -f`,
+   scale A has 3 bananas and 2 pears against 12 strawberries. If each fruit is a whole number of
+   strawberries, as in the key's hidden weights, A alone gives the answer, 3. Yet scale B is kept,
+   and the key says "Every scale is needed." This happens in 13 of 5,000 easy fruit-only riddles,
+   and in none of 5,000 with numbered weights. It isn't counted as a bug, since strawberry 3,
+   banana 4 and pear 12 also fit A, and give 4. But NOTES.md says that a scale is dropped if "a pupil
+   could do without" it "by trying whole numbers". Dropping these would change some seeds' riddles,
+   so the owner may prefer to reword that rule.
+7. **Different worksheets can have the same heading.** `-w 3,2,1 -s 7`, with and without `-d`, are
+   both "Worksheet 7" to the pupils, and all six answers differ. A teacher who gives one to each half
+   of a class could mark from the wrong list. The ticket asks for that heading, and README.md says
+   that the sheets carry only the seed, but doesn't suggest a different seed for each.
