@@ -7,12 +7,12 @@ import html
 import itertools
 import os
 import re
-import shutil
 import subprocess
 import sys
 from base64 import b64encode
 from pathlib import Path
 
+import chromium
 from wording import FRUIT
 
 EXTREMES = [
@@ -43,11 +43,7 @@ def alone(thing, page):
     return image(f"{opening}{defs}<use href='#{thing}'/></svg>", f"id='lone-{thing}'")
 
 
-browser = shutil.which("chromium") or shutil.which("chromium-browser")
-if not browser:
-    Path(os.environ["SKIP_FILE"]).write_text("Chromium isn't installed")
-    sys.exit()
-
+chromium.skip_if_missing()
 seeds = range(int(sys.argv[1]) if len(sys.argv) > 1 else 1)
 options = ([], ["-f"], ["-d"], ["-f", "-d"])
 grades = ("easy", "medium", "hard")
@@ -69,11 +65,7 @@ body += [f"<section id='{name}'>{svg}{image(svg, '')}</section>" for name, svg i
 script = Path(__file__).with_name("view.js").read_text()
 Path("all.html").write_text(f"<!doctype html><body>{''.join(body)}<script>{script}</script>")
 
-# Chromium's sandbox can't run as root, and these pages are our own.
-sandbox = ["--no-sandbox"] if os.getuid() == 0 else []
-settings = ["--headless", "--disable-background-networking", "--user-data-dir=profile", *sandbox]
-command = [browser, *settings, "--dump-dom", "all.html"]
-shown = subprocess.run(command, check=True, capture_output=True, text=True, timeout=600).stdout
+shown = chromium.run("--dump-dom", "all.html")
 report = re.search("<body><pre>(.*)</pre></body>", shown, re.DOTALL)
 assert report, "view.js didn't finish"
 assert report[1] == f"looked at {len(pages)} pages", html.unescape(report[1])
