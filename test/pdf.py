@@ -1,9 +1,15 @@
 """Reads a PDF file that Chromium printed. printout.py uses this. Lengths are in millimeters."""
+import math
 import re
 import zlib
 from collections import namedtuple
 
-Page = namedtuple("Page", "letters")
+from paper import POINT
+
+# `letters` has all that's printed, in order, and `smallest` is the size of the least of them.
+# `ground` is the box around the first thing that's filled, which is a sheet's white background.
+Page = namedtuple("Page", "width height letters smallest ground")
+Box = namedtuple("Box", "left bottom right top")
 
 
 def stream(body):
@@ -20,6 +26,18 @@ def alphabet(table):
     return found
 
 
+def within(outer, a, b, c, d, x, y):
+    """Returns the matrix that applies the six numbers, and then `outer`."""
+    turned = lambda u, v: (u * outer[0] + v * outer[2], u * outer[1] + v * outer[3])
+    across, up = turned(x, y)
+    return *turned(a, b), *turned(c, d), across + outer[4], up + outer[5]
+
+
+def placed(matrix, x, y, width, height):
+    across, _, _, up, x, y = within(matrix, width, 0, 0, height, x, y)
+    return Box(min(x, x + across), min(y, y + up), max(x, x + across), max(y, y + up))
+
+
 def read_page(page, objects):
     follow = lambda key, body: stream(objects[re.search(rb"/%s (\d+) 0 R" % key, body)[1]])
     fonts = {
@@ -27,13 +45,27 @@ def read_page(page, objects):
         for name, number in re.findall(rb"(/F\d+) (\d+) 0 R", page)
     }
 
-    letters = ""
+    letters, smallest, ground = "", math.inf, None
+    matrices = [(POINT, 0, 0, POINT, 0, 0)]
     for *operands, operator in map(str.split, follow(b"Contents", page).splitlines()):
-        if operator == "Tf":
+        if operator == "q":
+            matrices.append(matrices[-1])
+        elif operator == "Q":
+            matrices.pop()
+        elif operator == "cm":
+            matrices[-1] = within(matrices[-1], *map(float, operands))
+        elif operator == "re":
+            rectangle = placed(matrices[-1], *map(float, operands))
+        elif operator == "f":
+            ground = ground or rectangle
+        elif operator == "Tf":
             font = fonts[operands[0]]
+            smallest = min(smallest, float(operands[1]) * math.hypot(*matrices[-1][2:4]))
         elif operator == "Tj":
             letters += "".join(font[int(glyph, 16)] for glyph in re.findall(r"\w{4}", operands[-1]))
-    return Page(letters)
+
+    width, height = map(float, re.search(rb"/MediaBox \[0 0 (\S+) (\S+)\]", page).groups())
+    return Page(width * POINT, height * POINT, letters, smallest, ground)
 
 
 def pages(path):

@@ -1,16 +1,67 @@
 #!/usr/bin/env python3
-"""Prints a worksheet's pupils' sheet in Chromium, with its default settings, and reads the paper."""
+"""Prints worksheets' pupils' sheets in Chromium, with its default settings, and reads the paper.
+
+It has to show the sheet's own words and no others. lessons.py checks that those give nothing away.
+Give it a number to try that many seeds with each choice of options.
+"""
+import itertools
 import os
 import subprocess
+import sys
+import unicodedata
 from pathlib import Path
+from xml.etree import ElementTree
 
 import chromium
+import paper
 import pdf
+from audit import OPTIONS, SVG
+
+PIXEL = 25.4 / 96  # Chromium rounds the paper and its margins to these.
+EXTREMES = [
+    ("3,2,1", 7, ["-d"]),  # a tall sheet, which the paper's height limits, and a short one
+    ("3,2,1", 46, ["-f", "-d"]),  # a sheet that's almost as tall as one can be
+    ("1,0,0", 999_999, []),  # a sheet that's alone, and leaves half of the paper empty
+]
+
+
+def check_words(page, sheet):
+    drawn = "".join(text.text or "" for text in sheet.iter(SVG + "text"))
+    printed = unicodedata.normalize("NFKC", page.letters)  # "fi" may be one glyph.
+    assert printed == drawn, f"the paper also has {printed.replace(drawn, '')!r}"
+
+
+def check_size(page, sheet):
+    assert abs(page.width - 210) < PIXEL and abs(page.height - 297) < PIXEL, "it isn't upright A4"
+    left, bottom, right, top = page.ground
+    assert min(left, bottom, page.width - right, page.height - top) > 10 - PIXEL, "it's in a margin"
+
+    # The proof in src/sheets.stet takes it that a sheet gets this much room.
+    width, height = paper.size(sheet)
+    scale = min((right - left) / width, (top - bottom) / height)
+    assert scale >= min(190 / width, 277 / height), "it's shrunk more than it needs to be"
+    assert paper.closest_pieces(sheet) * scale >= 6.5 and page.smallest >= 8 * paper.POINT
+
+
+def check(path):
+    sheet, printed = ElementTree.parse(path).getroot(), path.with_suffix(".pdf")
+    chromium.run(f"--print-to-pdf={printed}", path)
+    [page] = pdf.pages(printed)
+    check_words(page, sheet)
+    check_size(page, sheet)
+
 
 chromium.skip_if_missing()
-command = [os.environ["PROGRAM"], "-w", "3,2,1", "-s", "7", "-d"]
-subprocess.run(command, check=True, stdout=subprocess.DEVNULL, timeout=60)
-chromium.run("--print-to-pdf=printed.pdf", "worksheet-7-e3-m2-h1-d-pupils.svg")
-[page] = pdf.pages(Path("printed.pdf"))
-assert "Worksheet 7, sheet 1 of 3" in page.letters
-assert "e3-m2-h1-d" not in page.letters, f"the paper ends with {page.letters[-60:]!r}"
+seeds = range(int(sys.argv[1]) if len(sys.argv) > 1 else 1)
+for counts, seed, flags in [*EXTREMES, *itertools.product(["1,1,1"], seeds, OPTIONS)]:
+    command = [os.environ["PROGRAM"], "--worksheet", counts, "--seed", str(seed), *flags]
+    subprocess.run(command, check=True, stdout=subprocess.DEVNULL, timeout=60)
+
+paths = sorted(Path().glob("*-pupils*.svg"))
+assert Path("worksheet-7-e3-m2-h1-d-pupils.svg") in paths
+for path in paths:
+    try:
+        check(path)
+    except Exception:
+        print("failed on", path, file=sys.stderr)
+        raise
