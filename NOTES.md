@@ -28,6 +28,8 @@
 13. With or without `--extra`, a seed gives the same scales, first question, steps and grade.
 14. The pupils' page, the key and the printed words agree on the extra question, and the pupils' page
     never shows its answer.
+15. Nothing on a worksheet's pupils' sheet, as Chromium prints it by default, tells a grade or
+    whether there's a distraction.
 
 ## Other rules
 - The question asks for a numbered weight. A teacher may instead ask for a number of the lightest
@@ -107,3 +109,5 @@
   pieces are ever drawn, even if its own are slightly further apart.
 - Nothing on the pupils' sheets tells a grade, a number of steps, a riddle's name, or whether
   there's a distraction.
+- A pupils' sheet asks the browser for upright A4 with 10 mm margins, and for no header or footer.
+  So Chromium prints what's drawn on it, on one page, and nothing else. No other picture asks that.

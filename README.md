@@ -31,6 +31,10 @@ worksheet-7-e3-m2-h1-no3-key.svg, one list to mark from, worksheet-7-e3-m2-h1-an
 sheets to photocopy, worksheet-7-e3-m2-h1-pupils.svg, -pupils-2.svg and so on. It also prints the
 answers, each with its first step as a hint. Twelve hard riddles can take a few seconds.
 
+The names of a worksheet's files tell its grades, and whether there's a distraction. Chromium prints
+the pupils' sheets with no header or footer, so the name stays off the paper. **In any other browser,
+or an old Chromium, turn headers and footers off** before you print them.
+
 | Option | What it does |
 |-|-|
 | `-g`, `--grade` | `easy` takes 2 or 3 steps, `medium` 4 or 5, and `hard` 6 or 7. The default is `easy`. These are the key's steps, and a pupil may find a shortcut (see NOTES.md). |
@@ -118,6 +122,9 @@ its answer, or one of a worksheet's riddles.
   nothing away. test/lessons.py chooses the riddles again, from those that the program makes one at
   a time, and checks every scale and word against them. It also measures the pupils' sheets, for
   6.5 mm and 8 points, and the answers' sheet.
+- That Chromium, by default, prints a worksheet's pupils' sheet with no words but its own, on one
+  upright A4 page, inside 10 mm margins and at those sizes. test/printout.py prints sheets to PDF
+  and reads them back. It's skipped where Chromium isn't installed.
 - That any two easy riddles fit on a pupils' sheet, and that the answers fit on one sheet.
 - That a pupil can see it all. test/view.py draws the pages in Chromium, and checks that no piece is
   hidden or off its pan, that no card or line covers another or leaves the page, and that no line

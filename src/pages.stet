@@ -264,6 +264,10 @@ const pupil_columns = 2
 // The room that the heading of a pupils' sheet takes.
 const pupil_top = 126
 
+// Chromium's own footer has the file's name, which tells the grades and the options. It leaves out
+// its header and footer if the page has its own, so this gives it empty ones.
+const bare_paper: Html = embed "art/bare_paper.svg"
+
 // A riddle on a worksheet, under a line that sets it apart.
 fn Draft.add_riddle(edit self, number: Str, board: Board) {
   @y += 28
@@ -330,6 +334,7 @@ pub fn pupils_sheets(seed: Int, starts: [Board]) -> List<Text> {
     heading = pupils_heading("Worksheet {seed}, sheet {index + 1} of {divided.size}")
     var draft = Draft { body: heading, y: pupil_top }
     for at in sheet.first..sheet.end { draft.add_riddle(words.number(at), starts[at]) }
+    draft.body.push(bare_paper)
     drawn.push(page(title, Reader.pupil.width, draft.y + margin, draft.body))
   }
 

@@ -193,6 +193,12 @@ test "a pupils' sheet has a heading, whole riddles and no other words" {
   expect drawn[0].count("class='blank'") == 4 and drawn[0].count("h1020'/>") == 3
 }
 
+// test/printout.py prints them, but only where there's a browser.
+test "each of the pupils' sheets asks for paper with no header or footer" {
+  drawn = pupils_sheets(7, starts(4, 2, each(false, true)))
+  expect drawn.size > 1 and drawn.all(svg => svg.contains(bare_paper.text()))
+}
+
 test "any two easy riddles fit on one sheet, even with every pan full" {
   expect starts(12, 0, true).all(start => start.scales.size == 3)
   full = List.filled(each(2, 3), "12 lemon = 12 pear").join(", ")

@@ -8,7 +8,8 @@ from paper import POINT
 
 # `letters` has all that's printed, in order, and `smallest` is the size of the least of them.
 # `ground` is the box around the first thing that's filled, which is a sheet's white background.
-Page = namedtuple("Page", "width height letters smallest ground")
+# `frame` is the box that the sheet is cropped to.
+Page = namedtuple("Page", "width height letters smallest ground frame")
 Box = namedtuple("Box", "left bottom right top")
 
 
@@ -45,7 +46,7 @@ def read_page(page, objects):
         for name, number in re.findall(rb"(/F\d+) (\d+) 0 R", page)
     }
 
-    letters, smallest, ground = "", math.inf, None
+    letters, smallest, ground, frame = "", math.inf, None, None
     matrices = [(POINT, 0, 0, POINT, 0, 0)]
     for *operands, operator in map(str.split, follow(b"Contents", page).splitlines()):
         if operator == "q":
@@ -58,6 +59,8 @@ def read_page(page, objects):
             rectangle = placed(matrices[-1], *map(float, operands))
         elif operator == "f":
             ground = ground or rectangle
+        elif operands == ["W*"]:
+            frame = frame or rectangle
         elif operator == "Tf":
             font = fonts[operands[0]]
             smallest = min(smallest, float(operands[1]) * math.hypot(*matrices[-1][2:4]))
@@ -65,7 +68,7 @@ def read_page(page, objects):
             letters += "".join(font[int(glyph, 16)] for glyph in re.findall(r"\w{4}", operands[-1]))
 
     width, height = map(float, re.search(rb"/MediaBox \[0 0 (\S+) (\S+)\]", page).groups())
-    return Page(width * POINT, height * POINT, letters, smallest, ground)
+    return Page(width * POINT, height * POINT, letters, smallest, ground, frame)
 
 
 def pages(path):

@@ -33,11 +33,12 @@ def check_words(page, sheet):
 
 def check_size(page, sheet):
     assert abs(page.width - 210) < PIXEL and abs(page.height - 297) < PIXEL, "it isn't upright A4"
-    left, bottom, right, top = page.ground
+    left, bottom, right, top = page.frame
     assert min(left, bottom, page.width - right, page.height - top) > 10 - PIXEL, "it's in a margin"
 
     # The proof in src/sheets.stet takes it that a sheet gets this much room.
     width, height = paper.size(sheet)
+    left, bottom, right, top = page.ground
     scale = min((right - left) / width, (top - bottom) / height)
     assert scale >= min(190 / width, 277 / height), "it's shrunk more than it needs to be"
     assert paper.closest_pieces(sheet) * scale >= 6.5 and page.smallest >= 8 * paper.POINT

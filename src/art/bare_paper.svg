@@ -1,0 +1,3 @@
+<style>
+@page { size: A4 portrait; margin: 10mm; @top-left { content: "" } @bottom-left { content: "" } }
+</style>
