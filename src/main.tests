@@ -78,6 +78,17 @@ test "the pictures go wherever the folder's name leads" with scenarios {
   })
 }
 
+test "a link to a folder may have a name that ends in .svg" with scenarios {
+  with_tool(() => {
+    write_file("/drive/notes", "")
+    make_link("pics.svg", "../drive")
+    below = each("", "/monday")
+    run = run_command("-s 7 -o pics.svg{below}")
+    expect run.exit_code == 0 and run.stderr == ""
+    expect read_file("/drive{below}/easy-7-riddle.svg") is not none
+  })
+}
+
 test "a link in a picture's place can't be used to overwrite another file" with scenarios {
   with_tool(() => {
     write_file("marks.svg", "kept")

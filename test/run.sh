@@ -32,3 +32,9 @@ ln -s ../drive home/Shared
 (cd home && "$PROGRAM" --seed 7 --out Shared > /dev/null)
 test -s drive/easy-7-riddle.svg
 test -s drive/easy-7-key.svg
+
+# Its name may end as a picture's does.
+ln -s ../drive home/pics.svg
+(cd home && "$PROGRAM" -s 8 -o pics.svg && "$PROGRAM" -w 2,1,0 -s 12 -o pics.svg/monday) > /dev/null
+test -s drive/easy-8-riddle.svg
+test -s drive/monday/worksheet-12-e2-m1-h0-pupils.svg
