@@ -89,6 +89,64 @@ test "a link to a folder may have a name that ends in .svg" with scenarios {
   })
 }
 
+// Which of the names that are tried below have the form of one of the program's own pictures.
+fn is_like_a_picture(start: Str, middle: Str, end: Str) -> Bool {
+  is_of_a_riddle =
+    start is "easy" | "medium" | "hard" and end is "-riddle.svg" | "-key.svg" | "-key-2.svg"
+  is_of_a_worksheet = start == "worksheet"
+    and end is "-key.svg" | "-key-2.svg" | "-answers.svg" | "-pupils.svg" | "-pupils-2.svg"
+  middle != "" and (is_of_a_riddle or is_of_a_worksheet)
+}
+
+// Returns the pictures that are anywhere on the disk, and removes them.
+fn take_pictures() -> Map<Text, List<u8>> {
+  var pictures = Map<Text, List<u8>>()
+  main_host().edit_disk(disk => {
+    pictures = copy disk.files
+    disk.files.retain((path, _) => not path.ends_with(".svg"))
+  })
+
+  pictures
+}
+
+test "a link to a folder serves under any name that isn't like a picture's" with scenarios {
+  with_tool(() => {
+    write_file("/drive/notes", "")
+    make_link("pics", "../drive")
+    (options, below) = each(("-s 7", ""), ("-w 1,0,0 -s 7", "/monday"))
+    usual = run_command("{options} -o pics{below}")
+    pictures = take_pictures()
+    expect usual.exit_code == 0 and pictures.size > 2
+
+    start = each("easy", "medium", "hard", "worksheet", "pics", "my-easy", "*")
+    middle = each("", "-7")
+    for end in [
+      ".svg",
+      "-riddle.svg",
+      "-riddles.svg",
+      "-key.svg",
+      "-key-2.svg",
+      "-keys.svg",
+      "-key.svg.old",
+      "-answers.svg",
+      "-pupils.svg",
+      "-pupils-2.svg",
+      "-pupils2.svg",
+    ] {
+      name = "{start}{middle}{end}"
+      make_link("./{name}", "../drive")
+      run = run_command("{options} -o {name}{below}")
+      if is_like_a_picture(start, middle, end) {
+        expect run.exit_code == 1
+          and run.stdout == ""
+          and take_pictures().keys() == ["/drive/notes"]
+      } else {
+        expect run == usual and take_pictures() == pictures
+      }
+    }
+  })
+}
+
 test "a link in a picture's place can't be used to overwrite another file" with scenarios {
   with_tool(() => {
     write_file("marks.svg", "kept")
@@ -587,6 +645,21 @@ test "a worksheet stops at the first file that can't be saved" with scenarios {
     expect refusal.exit_code == 1 and refusal.stdout == ""
     expect refusal.stderr.contains(worksheet_files[at])
     expect saved_files() == (worksheet_files[..at] + [note]).sorted()
+  })
+}
+
+test "a link in the place of a worksheet's file is refused, however it's reached" with scenarios {
+  with_tool(() => {
+    make_link("pics.svg", "../drive")
+    (folder, option) = each(("here", ""), ("drive", "-o /drive"), ("drive", "-o pics.svg"))
+
+    // The limits would let the program edit this file.
+    write_file("/{folder}/easy-1-key.svg", "kept")
+    blocked = worksheet_files[each(0..worksheet_files.size)]
+    make_link("/{folder}/{blocked}", "easy-1-key.svg")
+    refusal = run_command("-w 3,0,1 -s 7 -d {option}")
+    expect refusal.exit_code == 1 and refusal.stdout == "" and refusal.stderr.contains(blocked)
+    expect read_file("/{folder}/easy-1-key.svg") == "kept"
   })
 }
 
