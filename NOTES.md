@@ -30,6 +30,8 @@
     never shows its answer.
 15. Nothing on a worksheet's pupils' sheet, as Chromium prints it by default, tells a grade or
     whether there's a distraction.
+16. A link to a folder serves as that folder, under any name but those that README.md excepts.
+17. A link in a picture's own place never lets another file be overwritten.
 
 ## Other rules
 - The question asks for a numbered weight. A teacher may instead ask for a number of the lightest
@@ -66,8 +68,6 @@
 - If a key has several sheets, each has the riddle's name and its place, as in "sheet 2 of 3". All
   of them are saved before the pupils' page.
 - Making a riddle again replaces its files. A different riddle never does.
-- The folder for the pictures may be reached through a link. A link in a picture's own place is
-  refused.
 
 ### The extra question
 - It asks about the first question's fruit together with 4 of one more kind. No scale has 4 of that

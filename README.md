@@ -47,6 +47,21 @@ or an old Chromium, turn headers and footers off** before you print them.
 
 It exits with 1 if it can't save or print, and with 2 for a wrong option.
 
+### Links
+The folder for `--out` may be reached through a link, such as one to a shared drive. The link may have
+any name but these, which are kept for the program's own pictures. A `*` stands for any text, or none.
+
+    easy-*-riddle.svg         easy-*-key.svg           easy-*-key-*.svg
+    medium-*-riddle.svg       medium-*-key.svg         medium-*-key-*.svg
+    hard-*-riddle.svg         hard-*-key.svg           hard-*-key-*.svg
+    worksheet-*-answers.svg   worksheet-*-key.svg      worksheet-*-key-*.svg
+    worksheet-*-pupils.svg    worksheet-*-pupils-*.svg
+
+They're only kept in the current folder. There, a link to another folder is refused if it has such a
+name, or leads out of a folder that has one. Rename it, or give `--out` the folder that it leads to.
+
+A link in a picture's own place is always refused, so that it can't have another file overwritten.
+
 ## How sure it is
 Two jobs that several of these rules rely on are only tested. One is putting a riddle and its key
 into words and pictures. The other is listing the kinds of fruit in a riddle, from which the open
@@ -133,7 +148,8 @@ its answer, or one of a worksheet's riddles.
   fruit is heavier, and that a distraction has a fruit of its own.
 - That the options are read rightly, and that a seed gives the riddle, steps and pupils' page that
   it always has. A worksheet comes out the same each time too.
-- That the files are saved in the folder that was named, with the pupils' pages last.
+- That the files are saved in the folder that was named, with the pupils' pages last. That a link to
+  a folder serves as that folder, and that one in a picture's place is refused.
 - That a riddle is always found. The program deals scales at random until one suits, and for a
   worksheet it tries seeds until one does.
 

@@ -89,7 +89,7 @@ test "a link to a folder may have a name that ends in .svg" with scenarios {
   })
 }
 
-// Which of the names that are tried below have the form of one of the program's own pictures.
+// Which of the names that are tried below README.md keeps for the program's own pictures.
 fn is_like_a_picture(start: Str, middle: Str, end: Str) -> Bool {
   is_of_a_riddle =
     start is "easy" | "medium" | "hard" and end is "-riddle.svg" | "-key.svg" | "-key-2.svg"
