@@ -944,3 +944,233 @@ test "another mistake isn't blamed on an extra question" with scenarios {
     expect refusal.exit_code == 2 and not refusal.stderr.contains("--extra")
   })
 }
+
+test "a worksheet's answers name each distraction" with scenarios {
+  expect_printed(
+    "-w 3,2,1 -s 7 -d",
+    """
+      Answers for worksheet-7-e3-m2-h1-d
+      No. 1 (easy-7000-d, 2 steps): 1 apple balances a weight of 4.
+         Scale C is a distraction.
+         First step: On the left pan of scale A, swap 1 banana for a weight of 3.
+      No. 2 (easy-7003-d, 2 steps): 1 pear balances a weight of 6.
+         Scale C is a distraction.
+         First step: On the left pan of scale A, swap 1 strawberry and 1 pear for a weight of 8.
+      No. 3 (easy-7001-d, 3 steps): 1 strawberry balances a weight of 4.
+         Scale C is a distraction.
+         First step: Share each pan of scale A into 2 equal groups, and keep one.
+      No. 4 (medium-7001-d, 4 steps): 1 lemon and 1 pineapple balance a weight of 12.
+         Scale C is a distraction.
+         First step: Remove 1 apple from both pans of scale D.
+      No. 5 (medium-7000-d, 5 steps): 1 lemon balances a weight of 4.
+         Scale C is a distraction.
+         First step: On the left pan of scale A, swap 1 pear for 2 lemons.
+      No. 6 (hard-7002-d, 6 steps): 1 pear balances a weight of 11.
+         Scale D is a distraction.
+         First step: On the left pan of scale B, swap 2 bananas for 2 lemons and a weight of 4.
+      Saved worksheet-7-e3-m2-h1-d-pupils*.svg, with its answers and keys.
+
+      """,
+  )
+}
+
+test "a folder's name may end in .svg" with scenarios {
+  with_tool(() => {
+    write_file("pics.svg/note.txt", "Monday\n")
+    stdout = """
+      Riddle easy-7
+      Scale A: 1 pear balances a weight of 7.
+      Scale B: 2 bananas and 2 pears balance a weight of 18.
+      What weight balances 1 banana?
+
+      Key (easy, 3 steps)
+      Every scale is needed.
+      1. Share each pan of scale B into 2 equal groups, and keep one.
+         One group on the left balances one group on the right.
+      2. On the left pan of scale B, swap 1 pear for a weight of 7.
+         Scale A shows that 1 pear balances a weight of 7.
+      3. Remove a weight of 7 from both pans of scale B.
+         Both pans lose the same, so they still balance.
+      Answer: 1 banana balances a weight of 2.
+         Scale B now shows this.
+      Hidden weights: banana 2, pear 7.
+
+      Saved easy-7-riddle.svg and easy-7-key.svg.
+
+      """
+    expect run_command("-s 7 -o pics.svg") == CommandResult { stdout }
+    expect saved_files()
+      == ["easy-7-key.svg", "easy-7-riddle.svg", "note.txt"].map(name => "pics.svg/{name}")
+  })
+}
+
+test "a new folder may be inside one whose name ends in .svg" with scenarios {
+  expect_printed(
+    "-w 2,1,0 -s 12 -f -o pics.svg/monday",
+    """
+      Answers for worksheet-12-e2-m1-h0-f
+      No. 1 (easy-12003-f, 2 steps): 1 pineapple balances 4 bananas.
+         First step: On the left pan of scale B, swap 1 watermelon for 7 bananas.
+      No. 2 (easy-12000-f, 3 steps): 1 apple balances 5 lemons.
+         First step: Share each pan of scale B into 2 equal groups, and keep one.
+      No. 3 (medium-12000-f, 4 steps): 1 watermelon balances 7 bananas.
+         First step: Share each pan of scale C into 2 equal groups, and keep one.
+      Saved worksheet-12-e2-m1-h0-f-pupils*.svg, with its answers and keys.
+
+      """,
+  )
+}
+
+test "an extra question passes over an open kind for the heaviest that's fixed" with scenarios {
+  expect_printed(
+    "-g medium -s 1 -d -x",
+    """
+      Riddle medium-1-d-x
+      Scale A: 1 pineapple and a weight of 10 balance 3 apples.
+      Scale B: 2 apples and 1 watermelon balance 1 watermelon and a weight of 12.
+      Scale C: 1 pineapple and a weight of 6 balance 1 lemon and 1 watermelon.
+      What weight balances 1 pineapple?
+      Extra: What weight balances 4 apples and 1 pineapple?
+
+      Key (medium, 4 steps)
+      Scale C is a distraction. It balances, but it isn't needed.
+      1. Remove 1 watermelon from both pans of scale B.
+         Both pans lose the same, so they still balance.
+      2. Share each pan of scale B into 2 equal groups, and keep one.
+         One group on the left balances one group on the right.
+      3. On the right pan of scale A, swap 3 apples for a weight of 18.
+         Scale B shows that 1 apple balances a weight of 6.
+      4. Remove a weight of 10 from both pans of scale A.
+         Both pans lose the same, so they still balance.
+      Answer: 1 pineapple balances a weight of 8.
+         Scale A now shows this.
+      Hidden weights: lemon 5, apple 6, pineapple 8, watermelon 9.
+      Other weights would also fit for: lemon, watermelon. The answer stays the same.
+      Extra answer: 4 apples and 1 pineapple balance a weight of 32.
+
+      Saved medium-1-d-x-riddle.svg and medium-1-d-x-key.svg.
+
+      """,
+  )
+}
+
+test "there's no extra question if every other kind is open" with scenarios {
+  expect_printed(
+    "-g medium -s 13 -x",
+    """
+      Riddle medium-13-x
+      Scale A: 1 strawberry, 1 lemon and a weight of 8 balance 1 lemon and 1 apple.
+      Scale B: 3 apples balance 2 strawberries and a weight of 26.
+      What weight balances 1 strawberry and 1 apple?
+
+      Key (medium, 5 steps)
+      Every scale is needed.
+      1. Remove 1 lemon from both pans of scale A.
+         Both pans lose the same, so they still balance.
+      2. On the left pan of scale B, swap 3 apples for 3 strawberries and a weight of 24.
+         Scale A shows that 1 apple balances 1 strawberry and a weight of 8.
+      3. Remove 2 strawberries and a weight of 24 from both pans of scale B.
+         Both pans lose the same, so they still balance.
+      4. On the question's pan, swap 1 apple for 1 strawberry and a weight of 8.
+         Scale A shows that 1 apple balances 1 strawberry and a weight of 8.
+      5. On the question's pan, swap 2 strawberries for a weight of 4.
+         Scale B shows that 1 strawberry balances a weight of 2.
+      Answer: 1 strawberry and 1 apple balance a weight of 12.
+         The question's pan now holds a weight of 12, and its weight hasn't changed.
+      Hidden weights: strawberry 2, lemon 4, apple 10.
+      Other weights would also fit for: lemon. The answer stays the same.
+      This riddle has no extra question.
+
+      Saved medium-13-x-riddle.svg and medium-13-x-key.svg.
+
+      """,
+  )
+}
+
+test "a numbered weight may have the extra answer's number by chance" with scenarios {
+  expect_printed(
+    "-s 76 -x",
+    """
+      Riddle easy-76-x
+      Scale A: 3 pineapples and 3 watermelons balance a weight of 27.
+      Scale B: 2 pineapples and 2 watermelons balance 3 watermelons.
+      What weight balances 1 pineapple?
+      Extra: What weight balances 1 pineapple and 4 watermelons?
+
+      Key (easy, 3 steps)
+      Every scale is needed.
+      1. Remove 2 watermelons from both pans of scale B.
+         Both pans lose the same, so they still balance.
+      2. On the left pan of scale A, swap 3 watermelons for 6 pineapples.
+         Scale B shows that 1 watermelon balances 2 pineapples.
+      3. Share each pan of scale A into 9 equal groups, and keep one.
+         One group on the left balances one group on the right.
+      Answer: 1 pineapple balances a weight of 3.
+         Scale A now shows this.
+      Hidden weights: pineapple 3, watermelon 6.
+      Extra answer: 1 pineapple and 4 watermelons balance a weight of 27.
+
+      Saved easy-76-x-riddle.svg and easy-76-x-key.svg.
+
+      """,
+  )
+}
+
+test "an extra question may need arithmetic as well as the three steps" with scenarios {
+  expect_printed(
+    "-g medium -s 51 -f -d -x",
+    """
+      Riddle medium-51-f-d-x
+      Scale A: 2 apples and 1 pear balance 1 lemon, 2 bananas and 1 pineapple.
+      Scale B: 10 lemons, 1 pear and 1 pineapple balance 3 apples and 1 pear.
+      Scale C: 3 apples and 1 pineapple balance 2 lemons and 3 pineapples.
+      How many lemons balance 1 pineapple?
+      Extra: How many lemons balance 4 apples and 1 pineapple?
+
+      Key (medium, 4 steps)
+      Scale A is a distraction. It balances, but it isn't needed.
+      1. Remove 1 pear from both pans of scale B.
+         Both pans lose the same, so they still balance.
+      2. Remove 1 pineapple from both pans of scale C.
+         Both pans lose the same, so they still balance.
+      3. On the left pan of scale C, swap 3 apples for 10 lemons and 1 pineapple.
+         Scale B shows that 3 apples balance 10 lemons and 1 pineapple.
+      4. Remove 2 lemons and 1 pineapple from both pans of scale C.
+         Both pans lose the same, so they still balance.
+      Answer: 1 pineapple balances 8 lemons.
+         Scale C now shows this.
+      Hidden weights, in lemons: lemon 1, banana 5, apple 6, pear 7, pineapple 8.
+      Other weights would also fit for: banana, pear. The answer stays the same.
+      Extra answer: 4 apples and 1 pineapple balance 32 lemons.
+
+      Saved medium-51-f-d-x-riddle.svg and the key's sheets, medium-51-f-d-x-key*.svg.
+
+      """,
+  )
+}
+
+test "a scale is needed even if whole numbers of the lightest fruit would do without it"
+    with scenarios {
+  expect_printed(
+    "-s 298 -f",
+    """
+      Riddle easy-298-f
+      Scale A: 3 bananas and 2 pears balance 12 strawberries.
+      Scale B: 3 bananas balance 2 pears.
+      How many strawberries balance 1 pear?
+
+      Key (easy, 2 steps)
+      Every scale is needed.
+      1. On the left pan of scale A, swap 3 bananas for 2 pears.
+         Scale B shows that 3 bananas balance 2 pears.
+      2. Share each pan of scale A into 4 equal groups, and keep one.
+         One group on the left balances one group on the right.
+      Answer: 1 pear balances 3 strawberries.
+         Scale A now shows this.
+      Hidden weights, in strawberries: strawberry 1, banana 2, pear 3.
+
+      Saved easy-298-f-riddle.svg and easy-298-f-key.svg.
+
+      """,
+  )
+}
