@@ -1,12 +1,7 @@
 # Notes
 
 ## Open questions about the spec
-- **What should `--extra` ask when the heaviest kind's weight is open?** The ticket takes the
-  heaviest kind that the first question doesn't mention. In about one medium or hard riddle in ten
-  the scales don't fix that kind's weight, so the extra question would have many right answers,
-  against rule 2. For now such a kind is passed over. So medium-1-d-x asks about apples and not
-  watermelons, and medium-13-x, whose only other kind is an open lemon, has no extra question.
-  Would the owner rather have no extra question in both cases?
+None.
 
 ## Rules that must always hold
 1. Every scale that is drawn level has exactly equal totals, in the riddle and in the key.
@@ -27,7 +22,7 @@
 12. The same counts, seed and options always give the same worksheet.
 13. With or without `--extra`, a seed gives the same scales, first question, steps and grade.
 14. The pupils' page, the key and the printed words agree on the extra question, and the pupils' page
-    never shows its answer.
+    never states its answer. A numbered weight may have the same number by chance, as in easy-76-x.
 15. Nothing on a worksheet's pupils' sheet, as Chromium prints it by default, tells a grade or
     whether there's a distraction.
 16. A link to a folder serves as that folder, under any name but those that README.md excepts.
@@ -37,9 +32,10 @@
 - The question asks for a numbered weight. A teacher may instead ask for a number of the lightest
   fruit, and then no scale has a numbered weight on it.
 - A grade is a difficulty, and not a school year.
-- A scale is needed if, without it, other whole-number weights would fit the rest and give another
-  answer. So a scale that only saves steps is dropped, and so is one that a pupil could do without
-  by trying whole numbers.
+- A scale is needed if, without it, other weights would fit the rest and give another answer, with
+  every fruit's weight free to be any positive whole number. So a scale that only saves steps is
+  dropped. A pupil isn't told that each fruit weighs a whole number of the lightest, so easy-298-f
+  keeps both of its scales.
 - The key keeps two habits, even where a trick would be shorter. What both pans of a scale have in
   common is removed, all at once, before any other step uses that scale, and what the answer is
   measured in is never swapped away. The grade counts the shortest key that keeps them, and never
@@ -74,13 +70,16 @@
   kind on a pan, so the answer can't be read off. It's worded and measured like the first, with the
   fruit from light to heavy, and its answer is their total by the hidden weights.
 - That kind is the heaviest on the scales, leaving out a distraction's own fruit, any open fruit, and
-  any that the first question mentions, which includes the fruit that its answer is counted in.
+  any that the first question mentions, which includes the fruit that its answer is counted in. So
+  medium-1-d-x passes over its open watermelon, and asks about apples.
 - It has no picture and no steps, and doesn't count towards the grade. So its answer may be more
-  than a pan holds.
+  than a pan holds. It may be much harder than its riddle, and may need arithmetic as well as the
+  three steps, as in medium-51-f-d-x.
 - It's printed straight after the first question. On the pupils' page it's below the first answer's
   blank, with a blank of its own. Its answer is the key's last line, printed and on the last sheet.
-- If there's no kind to take, the pupils get just the first question, and the key's last line says
-  that there's no extra one. The name ends in -x either way.
+- There's none only if no kind is left to take, as in medium-13-x. Then the pupils get just the
+  first question, and the key's last line says that there's no extra one. The name ends in -x either
+  way.
 - `--extra` with `--worksheet` is refused with an error that names both, whatever else is wrong.
 
 ### Worksheets
@@ -103,6 +102,8 @@
 - Each of the pupils' sheets has a blank for a name, the premise, and its place, even if that's
   "sheet 1 of 1". Each riddle has its number, its scales lettered as in its key, the question in
   words and on its scale, and a blank for the answer. It stays whole, under a line across the sheet.
+- Worksheets with the same seed have the same heading on their pupils' sheets, whatever their counts
+  and options.
 - With a pupils' sheet fitted to upright A4 inside 10 mm margins, a pan's pieces are at least 6.5 mm
   apart, and no lettering is under 8 points. A new sheet begins only when the next riddle would
   break that. Any two easy riddles fit on one. As with a key, a sheet is sized for the closest that

@@ -25,11 +25,17 @@ that the first doesn't mention, of those whose weight the scales fix. It has no 
 its answer is the key's last line. Some medium and hard riddles have no such kind. Then the pupils get
 just the first question, and the key says so.
 
+**Try an extra question before you hand it out.** It may be much harder than its riddle, and may need
+arithmetic as well as removing, sharing and swapping, as medium-51-f-d-x does.
+
 A worksheet has several riddles that get harder. None is another in disguise, none repeats a question
 with its answer, and neighbours have different answers. It saves a key for each, such as
 worksheet-7-e3-m2-h1-no3-key.svg, one list to mark from, worksheet-7-e3-m2-h1-answers.svg, and the
 sheets to photocopy, worksheet-7-e3-m2-h1-pupils.svg, -pupils-2.svg and so on. It also prints the
 answers, each with its first step as a hint. Twelve hard riddles can take a few seconds.
+
+**Give each group's worksheet its own seed.** Worksheets with the same seed have the same heading, such
+as "Worksheet 7", whatever their counts and options, so one could be marked from the wrong list.
 
 The names of a worksheet's files tell its grades, and whether there's a distraction. Chromium prints
 the pupils' sheets with no header or footer, so the name stays off the paper. **In any other browser,

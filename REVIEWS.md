@@ -1,5 +1,7 @@
 # Reviews
 
+The owner has settled points 1 to 7 below. NOTES.md and README.md say what holds now.
+
 ## 2027-01-07, after `--extra` (1541f59)
 No bug found.
 
