@@ -4,7 +4,44 @@ import server/scenarios {
   CommandResult, check_concurrent, main_host, read_file, run_command, write_file,
 }
 
-fn with_tool(scene: fn()) { scenarios.run(main, autostart: false, scene) }
+pub fn with_tool(scene: fn()) { scenarios.run(main, autostart: false, scene) }
+
+pub fn expect_printed(arguments: Str, stdout: Str) {
+  with_tool(() => { expect run_command(arguments) == CommandResult { stdout } })
+}
+
+fn files_on_disk() -> Map<Text, List<u8>> {
+  var files = Map<Text, List<u8>>()
+  main_host().edit_disk(disk => { files = copy disk.files })
+  files
+}
+
+pub fn saved_files() -> List<Text> { files_on_disk().keys().sorted() }
+
+// Returns every file on the disk, and then removes those that are pictures.
+pub fn take_pictures() -> Map<Text, List<u8>> {
+  files = files_on_disk()
+  main_host().edit_disk(disk => disk.files.retain((path, _) => not path.ends_with(".svg")))
+  files
+}
+
+pub fn make_link(at: Path, target: Path) {
+  main_host().edit_disk(disk => {
+    with Fs, Disk, FileInfo, FileControl = edit disk { file_details.make_symlink(target, at) }
+  })
+}
+
+// The files of `-w 3,0,1 -s 7 -d`, in the order that they're saved.
+pub const worksheet_files: List<Text> = [
+  "no1-key",
+  "no2-key",
+  "no3-key",
+  "no4-key",
+  "no4-key-2",
+  "answers",
+  "pupils",
+  "pupils-2",
+].map(ending => "worksheet-7-e3-m0-h1-d-{ending}.svg")
 
 test "prints a riddle of the grade that's asked for" with scenarios {
   with_tool(() => {
@@ -42,120 +79,6 @@ test "saves the pictures here, or in a folder that it makes" with scenarios {
   })
 }
 
-fn make_link(at: Path, target: Path) {
-  main_host().edit_disk(disk => {
-    with Fs, Disk, FileInfo, FileControl = edit disk { file_details.make_symlink(target, at) }
-  })
-}
-
-test "the pictures go wherever the folder's name leads" with scenarios {
-  with_tool(() => {
-    write_file("class/notes", "")
-    write_file("/drive/notes", "")
-    make_link("near", "/here/class")
-    make_link("far", "/drive")
-    make_link("class/far", "/drive")
-    make_link("/drive/back", "/here/class")
-    (name, folder) = each(
-      (".", "/here"),
-      ("..", ""),
-      ("class", "/here/class"),
-      ("/drive", "/drive"),
-      ("near", "/here/class"),
-      ("far", "/drive"),
-      ("class/far", "/drive"),
-      ("/here/far", "/drive"),
-      ("/drive/back", "/here/class"),
-      ("far/back", "/here/class"),
-    )
-
-    below = each("", "/", "/new", "/new/week")
-    run = run_command("--seed 7 --out {name}{below}")
-    expect run.exit_code == 0 and run.stderr == ""
-    for kind in ["riddle", "key"] {
-      expect read_file("{folder}{below}/easy-7-{kind}.svg") is not none
-    }
-  })
-}
-
-test "a link to a folder may have a name that ends in .svg" with scenarios {
-  with_tool(() => {
-    write_file("/drive/notes", "")
-    make_link("pics.svg", "../drive")
-    below = each("", "/monday")
-    run = run_command("-s 7 -o pics.svg{below}")
-    expect run.exit_code == 0 and run.stderr == ""
-    expect read_file("/drive{below}/easy-7-riddle.svg") is not none
-  })
-}
-
-// Which of the names that are tried below README.md keeps for the program's own pictures.
-fn is_like_a_picture(start: Str, middle: Str, end: Str) -> Bool {
-  is_of_a_riddle =
-    start is "easy" | "medium" | "hard" and end is "-riddle.svg" | "-key.svg" | "-key-2.svg"
-  is_of_a_worksheet = start == "worksheet"
-    and end is "-key.svg" | "-key-2.svg" | "-answers.svg" | "-pupils.svg" | "-pupils-2.svg"
-  middle != "" and (is_of_a_riddle or is_of_a_worksheet)
-}
-
-// Returns the pictures that are anywhere on the disk, and removes them.
-fn take_pictures() -> Map<Text, List<u8>> {
-  var pictures = Map<Text, List<u8>>()
-  main_host().edit_disk(disk => {
-    pictures = copy disk.files
-    disk.files.retain((path, _) => not path.ends_with(".svg"))
-  })
-
-  pictures
-}
-
-test "a link to a folder serves under any name that isn't like a picture's" with scenarios {
-  with_tool(() => {
-    write_file("/drive/notes", "")
-    make_link("pics", "../drive")
-    (options, below) = each(("-s 7", ""), ("-w 1,0,0 -s 7", "/monday"))
-    usual = run_command("{options} -o pics{below}")
-    pictures = take_pictures()
-    expect usual.exit_code == 0 and pictures.size > 2
-
-    start = each("easy", "medium", "hard", "worksheet", "pics", "my-easy", "*")
-    middle = each("", "-7")
-    for end in [
-      ".svg",
-      "-riddle.svg",
-      "-riddles.svg",
-      "-key.svg",
-      "-key-2.svg",
-      "-keys.svg",
-      "-key.svg.old",
-      "-answers.svg",
-      "-pupils.svg",
-      "-pupils-2.svg",
-      "-pupils2.svg",
-    ] {
-      name = "{start}{middle}{end}"
-      make_link("./{name}", "../drive")
-      run = run_command("{options} -o {name}{below}")
-      if is_like_a_picture(start, middle, end) {
-        expect run.exit_code == 1
-          and run.stdout == ""
-          and take_pictures().keys() == ["/drive/notes"]
-      } else {
-        expect run == usual and take_pictures() == pictures
-      }
-    }
-  })
-}
-
-test "a link in a picture's place can't be used to overwrite another file" with scenarios {
-  with_tool(() => {
-    write_file("marks.svg", "kept")
-    make_link("./easy-7-{each("riddle", "key")}.svg", "marks.svg")
-    expect run_command(each("--seed 7", "--seed 7 --out .")).exit_code == 1
-    expect read_file("marks.svg") == "kept"
-  })
-}
-
 test "says so if it can't save" with scenarios {
   with_tool(() => {
     write_file("taken", "")
@@ -182,10 +105,6 @@ test "there's a distraction only if the teacher asks for one" with scenarios {
 test "two runs can save to one folder at once" (is_same_riddle: Bool) with scenarios {
   seed = if is_same_riddle { 7 } else { 8 }
   with_tool(() => check_concurrent("--seed 7 --out class", "--seed {seed} --out class"))
-}
-
-fn expect_printed(arguments: Str, stdout: Str) {
-  with_tool(() => { expect run_command(arguments) == CommandResult { stdout } })
 }
 
 test "a fruit that's only ever removed is open" with scenarios {
@@ -562,12 +481,6 @@ test "a worksheet may skip a grade, and go in a folder" with scenarios {
   )
 }
 
-fn saved_files() -> List<Text> {
-  var paths = List<Text>()
-  main_host().edit_disk(disk => { paths = disk.files.keys().sorted() })
-  paths
-}
-
 test "other counts or seeds, or a grade, are refused with a worksheet" with scenarios {
   with_tool(() => {
     for arguments in [
@@ -617,18 +530,6 @@ test "a random worksheet can be made again from its number" with scenarios {
   })
 }
 
-// The files of `-w 3,0,1 -s 7 -d`, in the order that they're saved.
-const worksheet_files: List<Text> = [
-  "no1-key",
-  "no2-key",
-  "no3-key",
-  "no4-key",
-  "no4-key-2",
-  "answers",
-  "pupils",
-  "pupils-2",
-].map(ending => "worksheet-7-e3-m0-h1-d-{ending}.svg")
-
 test "a worksheet saves its keys, answers and pupils' sheets, and nothing else" with scenarios {
   with_tool(() => {
     expect run_command("-w 3,0,1 -s 7 -d --out class/week").exit_code == 0
@@ -645,21 +546,6 @@ test "a worksheet stops at the first file that can't be saved" with scenarios {
     expect refusal.exit_code == 1 and refusal.stdout == ""
     expect refusal.stderr.contains(worksheet_files[at])
     expect saved_files() == (worksheet_files[..at] + [note]).sorted()
-  })
-}
-
-test "a link in the place of a worksheet's file is refused, however it's reached" with scenarios {
-  with_tool(() => {
-    make_link("pics.svg", "../drive")
-    (folder, option) = each(("here", ""), ("drive", "-o /drive"), ("drive", "-o pics.svg"))
-
-    // The limits would let the program edit this file.
-    write_file("/{folder}/easy-1-key.svg", "kept")
-    blocked = worksheet_files[each(0..worksheet_files.size)]
-    make_link("/{folder}/{blocked}", "easy-1-key.svg")
-    refusal = run_command("-w 3,0,1 -s 7 -d {option}")
-    expect refusal.exit_code == 1 and refusal.stdout == "" and refusal.stderr.contains(blocked)
-    expect read_file("/{folder}/easy-1-key.svg") == "kept"
   })
 }
 
