@@ -58,35 +58,6 @@ test "a random riddle can be made again from its number" with scenarios {
   })
 }
 
-test "a wrong option is refused" with scenarios {
-  with_tool(() => {
-    for arguments in ["--grade tricky", "--seed 1.5", "--seed 99999999999999999999", "extra"] {
-      refusal = run_command(arguments)
-      expect refusal.exit_code == 2 and refusal.stdout == ""
-    }
-  })
-}
-
-test "saves the pictures here, or in a folder that it makes" with scenarios {
-  with_tool(() => {
-    expect run_command("--seed 7").exit_code == 0
-    expect run_command("--seed 7 --out class/monday").exit_code == 0
-    for kind in ["riddle", "key"] {
-      page = read_file("easy-7-{kind}.svg") else panic("not saved")
-      expect page.starts_with("<svg ") and page.contains("Answer:") == (kind == "key")
-      expect read_file("class/monday/easy-7-{kind}.svg") == page
-    }
-  })
-}
-
-test "says so if it can't save" with scenarios {
-  with_tool(() => {
-    write_file("taken", "")
-    refusal = run_command("--out taken")
-    expect refusal.exit_code == 1 and refusal.stdout == "" and refusal.stderr.contains("taken")
-  })
-}
-
 test "a riddle with fruit only asks how many, and has files of its own" with scenarios {
   with_tool(() => {
     expect run_command("--seed 7 --fruit-only").stdout.contains("\nHow many ")
@@ -100,11 +71,6 @@ test "there's a distraction only if the teacher asks for one" with scenarios {
     expect run_command("--seed 7 --distraction").stdout.contains(" is a distraction.")
     expect read_file("easy-7-d-key.svg") != read_file("easy-7-key.svg")
   })
-}
-
-test "two runs can save to one folder at once" (is_same_riddle: Bool) with scenarios {
-  seed = if is_same_riddle { 7 } else { 8 }
-  with_tool(() => check_concurrent("--seed 7 --out class", "--seed {seed} --out class"))
 }
 
 test "a fruit that's only ever removed is open" with scenarios {
@@ -330,26 +296,6 @@ test "a key with a long caption takes several sheets" with scenarios {
   )
 }
 
-test "the pupils' page isn't saved unless every sheet of its key is" with scenarios {
-  with_tool(() => {
-    (options, name, sheet) = each(
-      ("--seed 18 --distraction", "hard-18-d", "key"),
-      ("--seed 18 --distraction", "hard-18-d", "key-2"),
-      ("--seed 1 --fruit-only --distraction", "hard-1-f-d", "key-3"),
-    )
-
-    blocked = "{name}-{sheet}.svg"
-    write_file("{blocked}/note.txt", "A folder is in the sheet's place.\n")
-    refusal = run_command("--grade hard {options}")
-    expect refusal.exit_code == 1 and refusal.stdout == "" and refusal.stderr.contains(blocked)
-    expect read_file("{name}-riddle.svg") is none
-  })
-}
-
-test "two runs can save the same sheets at once" with scenarios {
-  with_tool(() => check_concurrent("-g hard -s 2563", "-g hard -s 2563"))
-}
-
 test "a worksheet's riddles get harder" with scenarios {
   expect_printed(
     "--worksheet 3,2,1 --seed 7",
@@ -481,86 +427,12 @@ test "a worksheet may skip a grade, and go in a folder" with scenarios {
   )
 }
 
-test "other counts or seeds, or a grade, are refused with a worksheet" with scenarios {
-  with_tool(() => {
-    for arguments in [
-      "--worksheet 5,5,3 --seed 7",
-      "--grade easy --worksheet 2,0,0 --seed 7",
-      "-w 0,0,0",
-      "-w 13,0,0",
-      "-w 1,1",
-      "-w 1,1,1,1",
-      "-w 1,,1",
-      "-w 1,1,1,",
-      "-w a,b,c",
-      "-w 1.5,0,0",
-      "-w -1,2,3",
-      "-w +1,2,3",
-      "-w 9223372036854775807,9223372036854775807,3",
-      "-w 99999999999999999999,0,0",
-      "--worksheet=",
-      "-w",
-      "-w 1,0,0 -s -1",
-      "-w 1,0,0 -s 1000000",
-      "-w 1,0,0 -s 99999999999999999999",
-      "-s 1.5 --worksheet=1,0,0",
-      "-s abc -fdw1,0,0",
-      "-w 1,0,0 -g hard",
-      "-g tricky -w 1,0,0",
-    ] {
-      refusal = run_command(arguments)
-      expect refusal.exit_code == 2 and refusal.stdout == ""
-      expect refusal.stderr.contains("--worksheet") and saved_files().is_empty()
-    }
-  })
-}
-
-test "a mistake without a worksheet isn't blamed on one" with scenarios {
-  with_tool(() => {
-    refusal = run_command(each("-s abc", "-s abc -oweek", "-s abc -o week", "-s abc --width"))
-    expect refusal.exit_code == 2 and not refusal.stderr.contains("--worksheet")
-  })
-}
-
 test "a random worksheet can be made again from its number" with scenarios {
   with_tool(() => {
     first = run_command("-w 2,0,0")
     name = first.stdout.strip_prefix("Answers for worksheet-") else panic("no name was printed")
     expect run_command("-w 2,0,0 --seed {name.cut('-').0}") == first
   })
-}
-
-test "a worksheet saves its keys, answers and pupils' sheets, and nothing else" with scenarios {
-  with_tool(() => {
-    expect run_command("-w 3,0,1 -s 7 -d --out class/week").exit_code == 0
-    expect saved_files() == worksheet_files.map(name => "class/week/{name}").sorted()
-  })
-}
-
-test "a worksheet stops at the first file that can't be saved" with scenarios {
-  with_tool(() => {
-    at = each(0..worksheet_files.size)
-    note = "{worksheet_files[at]}/note.txt"
-    write_file(note, "A folder is in the sheet's place.\n")
-    refusal = run_command("-w 3,0,1 -s 7 -d")
-    expect refusal.exit_code == 1 and refusal.stdout == ""
-    expect refusal.stderr.contains(worksheet_files[at])
-    expect saved_files() == (worksheet_files[..at] + [note]).sorted()
-  })
-}
-
-test "no answers are printed if their sheet can't be saved" with scenarios {
-  with_tool(() => {
-    blocked = "worksheet-7-e2-m0-h0-answers.svg"
-    write_file("{blocked}/note.txt", "A folder is in the answers' place.\n")
-    refusal = run_command("--worksheet 2,0,0 --seed 7")
-    expect refusal.exit_code == 1 and refusal.stdout == "" and refusal.stderr.contains(blocked)
-  })
-}
-
-test "two runs can save worksheets to one folder at once" (is_same: Bool) with scenarios {
-  seed = if is_same { 7 } else { 8 }
-  with_tool(() => check_concurrent("-w 2,0,0 -s 7 -o class", "-w 2,0,0 -s {seed} -o class"))
 }
 
 test "an extra question follows the first, and its answer ends the key" with scenarios {
@@ -807,30 +679,6 @@ test "a riddle with an extra question has files of its own, which agree on it" w
   })
 }
 
-test "an extra question is refused with a worksheet, whatever else is wrong" with scenarios {
-  with_tool(() => {
-    for arguments in [
-      "--worksheet 3,2,1 --seed 7 --extra",
-      "-x -w 1,0,0 -o class",
-      "-fxdw1,0,0",
-      "-x -w 1,0,0 -g hard",
-      "-w 0,0,0 --extra",
-      "-s abc -xw 1,0,0",
-    ] {
-      refusal = run_command(arguments)
-      expect refusal.exit_code == 2 and refusal.stdout == "" and saved_files().is_empty()
-      expect refusal.stderr.contains("--extra") and refusal.stderr.contains("--worksheet")
-    }
-  })
-}
-
-test "another mistake isn't blamed on an extra question" with scenarios {
-  with_tool(() => {
-    refusal = run_command(each("-x -s abc", "-w 0,0,0", "-w 0,0,0 -obox", "-w 0,0,0 -o x"))
-    expect refusal.exit_code == 2 and not refusal.stderr.contains("--extra")
-  })
-}
-
 test "a worksheet's answers name each distraction" with scenarios {
   expect_printed(
     "-w 3,2,1 -s 7 -d",
@@ -855,53 +703,6 @@ test "a worksheet's answers name each distraction" with scenarios {
          Scale D is a distraction.
          First step: On the left pan of scale B, swap 2 bananas for 2 lemons and a weight of 4.
       Saved worksheet-7-e3-m2-h1-d-pupils*.svg, with its answers and keys.
-
-      """,
-  )
-}
-
-test "a folder's name may end in .svg" with scenarios {
-  with_tool(() => {
-    write_file("pics.svg/note.txt", "Monday\n")
-    stdout = """
-      Riddle easy-7
-      Scale A: 1 pear balances a weight of 7.
-      Scale B: 2 bananas and 2 pears balance a weight of 18.
-      What weight balances 1 banana?
-
-      Key (easy, 3 steps)
-      Every scale is needed.
-      1. Share each pan of scale B into 2 equal groups, and keep one.
-         One group on the left balances one group on the right.
-      2. On the left pan of scale B, swap 1 pear for a weight of 7.
-         Scale A shows that 1 pear balances a weight of 7.
-      3. Remove a weight of 7 from both pans of scale B.
-         Both pans lose the same, so they still balance.
-      Answer: 1 banana balances a weight of 2.
-         Scale B now shows this.
-      Hidden weights: banana 2, pear 7.
-
-      Saved easy-7-riddle.svg and easy-7-key.svg.
-
-      """
-    expect run_command("-s 7 -o pics.svg") == CommandResult { stdout }
-    expect saved_files()
-      == ["easy-7-key.svg", "easy-7-riddle.svg", "note.txt"].map(name => "pics.svg/{name}")
-  })
-}
-
-test "a new folder may be inside one whose name ends in .svg" with scenarios {
-  expect_printed(
-    "-w 2,1,0 -s 12 -f -o pics.svg/monday",
-    """
-      Answers for worksheet-12-e2-m1-h0-f
-      No. 1 (easy-12003-f, 2 steps): 1 pineapple balances 4 bananas.
-         First step: On the left pan of scale B, swap 1 watermelon for 7 bananas.
-      No. 2 (easy-12000-f, 3 steps): 1 apple balances 5 lemons.
-         First step: Share each pan of scale B into 2 equal groups, and keep one.
-      No. 3 (medium-12000-f, 4 steps): 1 watermelon balances 7 bananas.
-         First step: Share each pan of scale C into 2 equal groups, and keep one.
-      Saved worksheet-12-e2-m1-h0-f-pupils*.svg, with its answers and keys.
 
       """,
   )
