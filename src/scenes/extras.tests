@@ -373,3 +373,36 @@ test "there's no extra question if every other kind is open" with scenarios {
       """,
   )
 }
+
+test "saying that there's no extra question may take the key to another sheet" with scenarios {
+  expect_printed(
+    "-g medium -s 5 -fx",
+    """
+      Riddle medium-5-f-x
+      Scale A: 3 lemons and 2 watermelons balance 9 strawberries, 1 apple and 1 watermelon.
+      Scale B: 2 watermelons balance 6 strawberries and 2 apples.
+      How many strawberries balance 1 lemon?
+
+      Key (medium, 5 steps)
+      Every scale is needed.
+      1. Remove 1 watermelon from both pans of scale A.
+         Both pans lose the same, so they still balance.
+      2. Share each pan of scale B into 2 equal groups, and keep one.
+         One group on the left balances one group on the right.
+      3. On the left pan of scale A, swap 1 watermelon for 3 strawberries and 1 apple.
+         Scale B shows that 1 watermelon balances 3 strawberries and 1 apple.
+      4. Remove 3 strawberries and 1 apple from both pans of scale A.
+         Both pans lose the same, so they still balance.
+      5. Share each pan of scale A into 3 equal groups, and keep one.
+         One group on the left balances one group on the right.
+      Answer: 1 lemon balances 2 strawberries.
+         Scale A now shows this.
+      Hidden weights, in strawberries: strawberry 1, lemon 2, apple 3, watermelon 6.
+      Other weights would also fit for: apple, watermelon. The answer stays the same.
+      This riddle has no extra question.
+
+      Saved medium-5-f-x-riddle.svg and the key's sheets, medium-5-f-x-key*.svg.
+
+      """,
+  )
+}

@@ -83,6 +83,36 @@ test "a scale is needed even if whole numbers of the lightest fruit would do wit
   )
 }
 
+test "a key may end on a scale whose pans have something in common" with scenarios {
+  expect_printed(
+    "-g medium -s 137",
+    """
+      Riddle medium-137
+      Scale A: 2 apples and 1 watermelon balance 3 strawberries, 1 apple and a weight of 4.
+      Scale B: 3 strawberries, 1 apple and a weight of 2 balance 2 strawberries and 2 apples.
+      Scale C: 1 strawberry and 2 apples balance a weight of 13.
+      What weight balances 1 apple and 1 watermelon?
+
+      Key (medium, 4 steps)
+      Every scale is needed.
+      1. Remove 1 apple from both pans of scale A.
+         Both pans lose the same, so they still balance.
+      2. Remove 2 strawberries and 1 apple from both pans of scale B.
+         Both pans lose the same, so they still balance.
+      3. On the question's pan, swap 1 apple and 1 watermelon for 3 strawberries and a weight of 4.
+         Scale A shows that 1 apple and 1 watermelon balance 3 strawberries and a weight of 4.
+      4. On the left pan of scale C, swap 2 apples for 2 strawberries and a weight of 4.
+         Scale B shows that 1 apple balances 1 strawberry and a weight of 2.
+      Answer: 1 apple and 1 watermelon balance a weight of 13.
+         The question's pan now holds 3 strawberries and a weight of 4, and scale C shows what balances that.
+      Hidden weights: strawberry 3, apple 5, watermelon 8.
+
+      Saved medium-137-riddle.svg and the key's sheets, medium-137-key*.svg.
+
+      """,
+  )
+}
+
 test "a fruit that's only ever removed is open" with scenarios {
   expect_printed(
     "--grade medium --seed 13",

@@ -21,6 +21,41 @@ test "a worksheet saves its keys, answers and pupils' sheets, and nothing else" 
   })
 }
 
+test "making a riddle again replaces its page" with scenarios {
+  with_tool(() => {
+    write_file("medium--3-riddle.svg", "An old page.\n")
+    stdout = """
+      Riddle medium--3
+      Scale A: 1 strawberry and a weight of 15 balance 2 pineapples.
+      Scale B: 3 strawberries and 2 pineapples balance a weight of 27.
+      What weight balances 1 pineapple?
+
+      Key (medium, 5 steps)
+      Every scale is needed.
+      1. On the left pan of scale B, swap 2 pineapples for 1 strawberry and a weight of 15.
+         Scale A shows that 2 pineapples balance 1 strawberry and a weight of 15.
+      2. Remove a weight of 15 from both pans of scale B.
+         Both pans lose the same, so they still balance.
+      3. Share each pan of scale B into 4 equal groups, and keep one.
+         One group on the left balances one group on the right.
+      4. On the left pan of scale A, swap 1 strawberry for a weight of 3.
+         Scale B shows that 1 strawberry balances a weight of 3.
+      5. Share each pan of scale A into 2 equal groups, and keep one.
+         One group on the left balances one group on the right.
+      Answer: 1 pineapple balances a weight of 9.
+         Scale A now shows this.
+      Hidden weights: strawberry 3, pineapple 9.
+
+      Saved medium--3-riddle.svg and medium--3-key.svg.
+
+      """
+    expect run_command("-s -3 -g medium") == CommandResult { stdout }
+    expect saved_files() == ["medium--3-key.svg", "medium--3-riddle.svg"]
+    page = read_file("medium--3-riddle.svg") else panic("not saved")
+    expect page.starts_with("<svg ") and page.contains(">What weight balances 1 pineapple?<")
+  })
+}
+
 test "a folder's name may end in .svg" with scenarios {
   with_tool(() => {
     write_file("pics.svg/note.txt", "Monday\n")

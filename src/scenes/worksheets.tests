@@ -169,3 +169,20 @@ test "a worksheet may skip a grade, and go in a folder" with scenarios {
       """,
   )
 }
+
+test "the last counts that are given are used, even if they're joined to flags" with scenarios {
+  expect_printed(
+    "-w 5,0,0 -fdw 1,1,0 -s 999999",
+    """
+      Answers for worksheet-999999-e1-m1-h0-f-d
+      No. 1 (easy-999999005-f-d, 2 steps): 1 pear balances 6 strawberries.
+         Scale B is a distraction.
+         First step: On the left pan of scale C, swap 3 pineapples for 3 strawberries and 3 pears.
+      No. 2 (medium-999999002-f-d, 4 steps): 1 lemon and 1 pineapple balance 11 strawberries.
+         Scale B is a distraction.
+         First step: Remove 2 watermelons from both pans of scale A.
+      Saved worksheet-999999-e1-m1-h0-f-d-pupils*.svg, with its answers and keys.
+
+      """,
+  )
+}
