@@ -11,32 +11,49 @@ data Options {
   grade: Grade?,       // easy (the default) takes 2 or 3 steps, medium 4 or 5, and hard 6 or 7
   worksheet: Counts?,  // make a worksheet of so many easy, medium and hard riddles, 1 to 12 in all
   seed: Int?,          // which riddle or worksheet to make, if not a random one
-  fruit_only: Bool,    // use no numbered weights, and ask how many of the lightest fruit
-  distraction: Bool,   // add one scale that balances but isn't needed
-  extra: Bool,         // add a second question about the same scales, for pupils who finish early
-  out: cli.File?,      // the folder to save the pictures in, if not this one
+  flags: Flags,
+  out: cli.File?,  // the folder to save the pictures in, if not this one
 }
-  where worksheet is none or grade is none,
-    "--grade can't be given, since the counts set the grades",
-    worksheet is none or seed is not some(given) or Seed.of(given) is not none,
-    "--seed has to be from 0 to 999999",
-    worksheet is none or not extra  // `refuse` has the words for this.
 
 Options is cli.Cli {
   grade as "-g --grade",
   worksheet as "-w --worksheet E,M,H",
   seed as "-s --seed N",
-  fruit_only as "-f --fruit-only",
-  distraction as "-d --distraction",
-  extra as "-x --extra",
   out as "-o --out FOLDER"
+}
+
+// The options that take no value.
+data Flags {
+  fruit_only: Bool,   // use no numbered weights, and ask how many of the lightest fruit
+  distraction: Bool,  // add one scale that balances but isn't needed
+  extra: Bool,        // add a second question about the same scales, for pupils who finish early
+}
+
+Flags is cli.Cli {
+  fruit_only as "-f --fruit-only", distraction as "-d --distraction", extra as "-x --extra"
+}
+
+// The options that don't suit a worksheet.
+table Conflict | message: LogLine {
+  extra        | "--extra can't be given with --worksheet, which already has harder riddles"
+  grade        | "with --worksheet, --grade can't be given, since the counts set the grades"
+  seed         | "with --worksheet, --seed has to be from 0 to 999999"
 }
 
 // A seed that's chosen for the teacher is short enough to copy from a printed page.
 const random_seed_count = 1_000_000
 
-// The options that may come before -w in one argument, as in -fdw.
-const flag_letters = ascii_set("fdx")
+fn Options.order(self, seed: Int) -> Order {
+  Flags { fruit_only, distraction, .. } = @flags
+  Order { seed, grade: @grade else :easy, fruit_only, distraction }
+}
+
+fn Options.plan(self, counts: Counts, seed: Int) -> Plan {
+  Flags { fruit_only, distraction, extra } = @flags
+  if extra { fail Conflict.extra }
+  if @grade is not none { fail Conflict.grade }
+  Plan { counts, seed: Seed.of(seed) else fail Conflict.seed, fruit_only, distraction }
+}
 
 fn picture_path(out: cli.File?, name: Str) -> Path {
   if out is some(folder) { "{folder.path()}/{name}.svg" } else { "./{name}.svg" }
@@ -49,7 +66,7 @@ fn save_sheets(out: cli.File?, name: Str, sheets: [Text]) {
   }
 }
 
-fn run(order: Order, with_extra: Bool, out: cli.File?) {
+fn run_riddle(order: Order, with_extra: Bool, out: cli.File?) {
   riddle = maker.make(order)
   name = "{order.name()}{if with_extra { "-x" } else { "" }}"
   riddle_name = "{name}-riddle"
@@ -83,34 +100,32 @@ fn run_worksheet(plan: Plan, out: cli.File?) {
   io.write_stdout("{answers.transcript()}Saved {name}-pupils*.svg, with its answers and keys.\n")
 }
 
-// cli stops at the first mistake, so it can't say whether a worksheet was asked for too.
-fn is_worksheet_option(argument: Str) -> Bool {
-  letters = argument.strip_prefix("-") else return false
-  letters.cut('=').0 == "-worksheet" or letters.trim_chars(flag_letters).starts_with("w")
+fn is_flag(letter: u8) -> Bool {
+  _ = cli.parse<Flags>("fruit-scales", ["-{Char(letter)}"]) catch _ { return false }
+  letter.is_letter()  // "--" is accepted too.
 }
 
-fn is_extra_option(argument: Str) -> Bool {
-  letters = argument.strip_prefix("-") else return false
-  letters.cut('=').0 == "-extra" or letters.bytes[..letters.skip(0, flag_letters)].has('x')
+// Whether the command line has an option, by its name or its letter. Letters may be joined, as in
+// -fdw1,0,0, where the first that isn't a flag takes the rest as its value.
+fn is_given(name: Str, letter: u8) -> Bool {
+  Env.args().any(argument => {
+    rest = (argument.strip_prefix("-") else return false).bytes
+    flag_count = rest.find_where(byte => not is_flag(byte)) else rest.size
+    argument.cut('=').0 == name or rest.first_items(flag_count + 1).has(letter)
+  })
 }
 
-fn refuse(stop: cli.Error) -> u8 {
-  is_for_worksheet = Env.args().any(argument => is_worksheet_option(argument))
-  if is_for_worksheet and Env.args().any(argument => is_extra_option(argument)) {
-    return cli.report(
-      cli.invalid(
-        "fruit-scales",
-        "--extra can't be given with --worksheet, which already has harder riddles",
-      )
-    )
-  }
+fn refuse(message: LogLine) -> u8 { cli.report(cli.invalid("fruit-scales", message)) }
 
-  if not is_for_worksheet or "{stop.name}" == "--worksheet" { return cli.report(stop) }
-  cli.report(cli.invalid("fruit-scales", "with --worksheet, {stop}"))
+// cli stops at the first mistake, so it can't say which other options were given.
+fn refuse_mistake(stop: cli.Error) -> u8 {
+  if not is_given("--worksheet", 'w') { return cli.report(stop) }
+  if is_given("--extra", 'x') { return refuse(Conflict.extra.message) }
+  if "{stop.name}" == "--worksheet" { cli.report(stop) } else { refuse("with --worksheet, {stop}") }
 }
 
 fn help_or_refuse(stop: cli.Error) -> u8 {
-  if stop.reason is not :help { return refuse(stop) }
+  if stop.reason is not :help { return refuse_mistake(stop) }
   io.write_stdout(stop.help.map(line => "{line}\n").join("")) catch e { return report_failure(e) }
   0
 }
@@ -128,18 +143,17 @@ fn main() -> u8 {
     return help_or_refuse(e)
   }
 
-  Options { fruit_only, distraction, extra, .. } = options
   seed = options.seed else Random.below(random_seed_count)
   {
     match options.worksheet {
-      some(counts) => run_worksheet(Plan { counts, seed, fruit_only, distraction }, options.out)
-      none => {
-        order = Order { seed, grade: options.grade else :easy, fruit_only, distraction }
-        run(order, extra, options.out)
-      }
+      some(counts) => run_worksheet(options.plan(counts, seed), options.out)
+      none => run_riddle(options.order(seed), options.flags.extra, options.out)
     }
   } catch e {
-    return report_failure(e)
+    return match e {
+      Conflict(conflict) => refuse(conflict.message)
+      io.Error(failure) => report_failure(failure)
+    }
   }
 
   0

@@ -91,7 +91,7 @@ test "other counts or seeds, or a grade, are refused with a worksheet" with scen
 
 test "a mistake without a worksheet isn't blamed on one" with scenarios {
   with_tool(() => {
-    refusal = run_command(each("-s abc", "-s abc -oweek", "-s abc -o week", "-s abc --width"))
+    refusal = run_command("-s abc {each("", "-oweek", "-o week", "--width", "-hw")}")
     expect refusal.exit_code == 2 and not refusal.stderr.contains("--worksheet")
   })
 }
