@@ -4,7 +4,8 @@ import ./leeway { is_open }
 import ./pans { Pan, Thing, Weights, total }
 import ./riddles { Riddle }
 
-// This is more of one kind than is ever dealt to a pan, so the answer can't be read off a scale.
+// This has to be more than `maker.most_alike_dealt`, so that the answer can't be read off a scale.
+// A pan may hold more of the fruit that an answer is counted in, but that's never the kind added.
 const added_count = 4
 
 // `answer` counts the riddle's measure. It's never drawn, so it may be more than a pan holds.

@@ -2,6 +2,8 @@ import ./maker { Order }
 import ./notation { pan }
 import ./riddles { Grade }
 
+expect added_count > maker.most_alike_dealt
+
 fn extra_for(order: Order) -> Extra? { find(maker.make(order)) }
 
 test "four of the heaviest other kind join the first question's fruit" {

@@ -1,5 +1,6 @@
 import cli
 import io
+import ./handouts { Handout }
 import ./maker { Order }
 import ./pages
 import ./riddles { Grade }
@@ -66,20 +67,18 @@ fn save_sheets(out: cli.File?, name: Str, sheets: [Text]) {
   }
 }
 
-fn run_riddle(order: Order, with_extra: Bool, out: cli.File?) {
-  riddle = maker.make(order)
-  name = "{order.name()}{if with_extra { "-x" } else { "" }}"
-  riddle_name = "{name}-riddle"
-  key_name = "{name}-key"
+fn run_riddle(order: Order, wants_extra: Bool, out: cli.File?) {
+  handout = handouts.prepare(order, wants_extra)
+  riddle_name = "{handout.name}-riddle"
+  key_name = "{handout.name}-key"
   if out is some(folder) { io.make_folders(folder.path()) }
 
   // The key comes first, so that a run that's cut short leaves no riddle without one.
-  key_sheets = pages.key_sheets(riddle, name, with_extra: with_extra)
+  key_sheets = pages.key_sheets(handout)
   save_sheets(out, key_name, key_sheets)
-  io.save(picture_path(out, riddle_name), pages.riddle_page(riddle, name, with_extra))
+  io.save(picture_path(out, riddle_name), pages.riddle_page(handout))
   key_files = if key_sheets.size > 1 { "the key's sheets, {key_name}*" } else { key_name }
-  transcript = words.transcript(riddle, with_extra)
-  io.write_stdout("Riddle {name}\n{transcript}\nSaved {riddle_name}.svg and {key_files}.svg.\n")
+  io.write_stdout("{words.transcript(handout)}\nSaved {riddle_name}.svg and {key_files}.svg.\n")
 }
 
 fn run_worksheet(plan: Plan, out: cli.File?) {
@@ -89,8 +88,8 @@ fn run_worksheet(plan: Plan, out: cli.File?) {
 
   // The pupils' sheets come last, so that a run that's cut short leaves none that can't be marked.
   for index, entry in entries {
-    key_sheets = pages.key_sheets(entry.riddle, entry.order.name(), words.number(index))
-    save_sheets(out, "{name}-no{index + 1}-key", key_sheets)
+    handout = Handout { name: entry.order.name(), riddle: entry.riddle }
+    save_sheets(out, "{name}-no{index + 1}-key", pages.key_sheets(handout, words.number(index)))
   }
 
   answers = words.answers(name, entries)

@@ -14,7 +14,7 @@ pub fn flags(fruit_only: Bool, distraction: Bool) -> Text {
   "{if fruit_only { "-f" } else { "" }}{if distraction { "-d" } else { "" }}"
 }
 
-// Tells the riddle from all others, on its pages and in its files' names.
+// Tells the riddle from all others. A handout's name begins with this.
 pub fn Order.name(self) -> Text { "{@grade.name}-{@seed}{flags(@fruit_only, @distraction)}" }
 
 spec fn fills(riddle: Riddle, order: Order) -> Bool {
@@ -43,8 +43,8 @@ table recipe_for(grade: Grade) -> Recipe {
 // Where the measure is a fruit, heavier ones would need more of it than a pan holds.
 const heaviest_in_fruit = 8
 
-// The most of one hidden fruit that's dealt to a pan.
-const most_alike_dealt = 3
+// The most of one hidden fruit that's dealt to a pan. An extra question has to add more than this.
+pub const most_alike_dealt = 3
 
 // A single step is hardly a riddle.
 const min_steps = 2

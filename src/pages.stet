@@ -3,8 +3,8 @@ import markup
 import unicode/wrapping
 import ./boards { Board, Scale, Step }
 import ./drawing
+import ./handouts { Handout }
 import ./pans { Pan }
-import ./riddles { Riddle }
 import ./sheets { Reader }
 import ./words { Answers, Caption }
 
@@ -80,8 +80,9 @@ fn answer_blank(middle: Int, y: Int) -> List<Html> {
   [line("end", middle - 50, y, "Answer"), blank(middle - 40, y + 2, 170)]
 }
 
-// The pupil's page. `name` says which riddle it is, so that it can be matched with its key.
-pub fn riddle_page(riddle: Riddle, name: Str, with_extra: Bool = false) -> Text {
+// The pupil's page. It has the riddle's name, so that it can be matched with its key.
+pub fn riddle_page(handout: Handout) -> Text {
+  Handout { name, riddle, .. } = handout
   width = page_width(2)
   middle = width / 2
   height = card_height(loads(riddle.start)) + gap
@@ -107,7 +108,7 @@ pub fn riddle_page(riddle: Riddle, name: Str, with_extra: Bool = false) -> Text 
   body.push(placed(card, middle - card_width / 2, y, height))
   y += height + 64
   body.append(answer_blank(middle, y))
-  if with_extra and words.extra_question(riddle) is some(extra) {
+  if words.extra_question(handout) is some(extra) {
     // In the first question's bold type, a long one wouldn't fit between the margins.
     body.push(line("middle", middle, y + 70, extra))
     y += 130
@@ -197,7 +198,8 @@ fn board_part(caption: Caption, board: Board, step: Step?, distraction: Size?) -
   Part { caption, cards, card_height: card_height(shown) }
 }
 
-fn key_parts(riddle: Riddle, with_extra: Bool) -> List<Part> {
+fn key_parts(handout: Handout) -> List<Part> {
+  riddle = handout.riddle
   opening = Caption { action: words.question(riddle.start), reason: words.opening(riddle) }
   var parts: List<Part> = [board_part(opening, riddle.start, none, riddle.distraction)]
   for index, step in riddle.steps {
@@ -210,7 +212,7 @@ fn key_parts(riddle: Riddle, with_extra: Bool) -> List<Part> {
     caption: words.conclusion(riddle),
     cards: [Card { label: "Question", look: :solved, picture: drawing.level_scale(riddle.solved) }],
     card_height: card_height([riddle.solved.left, riddle.solved.right]),
-    notes: words.closing(riddle, with_extra),
+    notes: words.closing(handout),
   })
 
   parts
@@ -225,14 +227,10 @@ fn key_sheet(heading: Str, parts: [Part]) -> Text {
 }
 
 // The teacher's sheets, which redraw the scales after each step. A worksheet's riddle has a number.
-pub fn key_sheets(
-  riddle: Riddle,
-  name: Str,
-  number: Str? = none,
-  with_extra: Bool = false,
-) -> List<Text> {
+pub fn key_sheets(handout: Handout, number: Str? = none) -> List<Text> {
+  Handout { name, riddle, .. } = handout
   label = if number is some(shown) { "{shown}: Riddle" } else { "Riddle" }
-  parts = key_parts(riddle, with_extra)
+  parts = key_parts(handout)
   divided = sheets.divide(:teacher, parts.map(part => part.height()), key_top + margin)
   var drawn = List<Text>()
   for index, sheet in divided {

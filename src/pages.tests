@@ -1,7 +1,8 @@
+import ./handouts { plain, with_extra }
 import ./maker { Order }
 import ./notation { board }
 import ./reading { Seen, captions_in, headings_in, height_of, lines_in, scales_in }
-import ./riddles { Grade }
+import ./riddles { Grade, Riddle }
 import ./words { Marking }
 import ./worksheets { Counts, Plan }
 
@@ -13,7 +14,7 @@ fn expected(board: Board) -> List<Seen> {
 
 // The key's sheets as one picture, without the titles of those after the first.
 fn whole_key(riddle: Riddle) -> Text {
-  drawn = key_sheets(riddle, "name")
+  drawn = key_sheets(plain(riddle))
   var svg = copy drawn[0]
   for index in 1..drawn.size {
     place = ", sheet {index + 1} of {drawn.size}</text>"
@@ -28,7 +29,7 @@ expect page_width(pupil_columns) == Reader.pupil.width
 
 test "the pupil's page shows the scales and the question, and not the answer" {
   riddle = maker.make(Order { seed: each(0..5), grade: each(Grade.all) })
-  svg = riddle_page(riddle, "name")
+  svg = riddle_page(plain(riddle))
   expect scales_in(svg) == expected(riddle.start)
   expect svg.contains(words.question(riddle.start))
   expect not svg.contains("Answer:") and not svg.contains("Hidden")
@@ -61,7 +62,7 @@ test "each row of the key has the words for the step that led to it" {
 
 test "only the key gives the distraction away" {
   riddle = maker.make(Order { seed: each(0..5), grade: :medium, distraction: true })
-  svg = riddle_page(riddle, "name")
+  svg = riddle_page(plain(riddle))
   expect scales_in(svg) == expected(riddle.start)
   expect svg.count("'card plain'") == riddle.start.scales.size and not svg.contains("needed")
   expect whole_key(riddle).count("'card spare'") == 1
@@ -90,16 +91,16 @@ test "a long caption is wrapped to stay inside the side margins" {
 
 test "a numbered key has its number on every sheet, and is otherwise the same" {
   riddle = maker.make(Order { seed: 2563, grade: :hard })
-  plain = key_sheets(riddle, "name")
-  expect plain.size == 2
-  expect key_sheets(riddle, "name", "No. 3")
-    == plain.map(sheet => sheet.replace(">Riddle name ", ">No. 3: Riddle name "))
-  expect plain.all(sheet => sheet.count(">Riddle name ") == 1)
+  unnumbered = key_sheets(plain(riddle))
+  expect unnumbered.size == 2
+  expect key_sheets(plain(riddle), "No. 3")
+    == unnumbered.map(sheet => sheet.replace(">Riddle name ", ">No. 3: Riddle name "))
+  expect unnumbered.all(sheet => sheet.count(">Riddle name ") == 1)
 }
 
 test "an extra question is below the first answer's blank, with its own and no picture" {
-  riddle = maker.make(Order { seed: 7, grade: :easy })
-  svg = riddle_page(riddle, "name", with_extra: true)
+  handout = with_extra(Order { seed: 7, grade: :easy })
+  svg = riddle_page(handout)
   expect lines_in(svg)[3..] == [
     "What weight balances 1 banana?",
     "Answer",
@@ -108,12 +109,12 @@ test "an extra question is below the first answer's blank, with its own and no p
     "name",
   ]
 
-  expect svg.count("class='blank'") == 3 and scales_in(svg) == expected(riddle.start)
+  expect svg.count("class='blank'") == 3 and scales_in(svg) == expected(handout.riddle.start)
 }
 
 test "with no kind to take, the pupil's page has just the first question" {
-  riddle = maker.make(Order { seed: each(11, 13), grade: :medium })
-  expect riddle_page(riddle, "name", with_extra: true) == riddle_page(riddle, "name")
+  handout = with_extra(Order { seed: each(11, 13), grade: :medium })
+  expect riddle_page(handout) == riddle_page(plain(handout.riddle))
 }
 
 test "the extra answer is the last line of the key's last sheet, and adds no picture" {
@@ -126,11 +127,11 @@ test "the extra answer is the last line of the key's last sheet, and adds no pic
     (Order { seed: 13, grade: :medium }, "This riddle has no extra question."),
   )
 
-  riddle = maker.make(order)
-  plain = key_sheets(riddle, "name")
-  drawn = key_sheets(riddle, "name", with_extra: true)
-  expect drawn.flat_map(svg => lines_in(svg)) == plain.flat_map(svg => lines_in(svg)) + [last_line]
-  expect drawn.flat_map(svg => scales_in(svg)) == plain.flat_map(svg => scales_in(svg))
+  handout = with_extra(order)
+  usual = key_sheets(plain(handout.riddle))
+  drawn = key_sheets(handout)
+  expect drawn.flat_map(svg => lines_in(svg)) == usual.flat_map(svg => lines_in(svg)) + [last_line]
+  expect drawn.flat_map(svg => scales_in(svg)) == usual.flat_map(svg => scales_in(svg))
 }
 
 test "the answers' sheet has the lines that are printed, and no others" {

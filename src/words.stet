@@ -1,6 +1,6 @@
 // A riddle and its key in plain English, for the terminal and for the pictures' captions.
 import ./boards { Board, Place, Step }
-import ./extras
+import ./handouts { Handout }
 import ./pans { Pan, Thing }
 import ./riddles { Riddle }
 import ./worksheets { Entry }
@@ -29,15 +29,20 @@ pub fn question(board: Board) -> Text {
   "How many {board.measure.plural} balance {contents(board.asked)}?"
 }
 
-// Returns none if the riddle can't have one.
-pub fn extra_question(riddle: Riddle) -> Text? {
-  extra = try extras.find(riddle)
-  "Extra: {question(Board { ..riddle.start, asked: extra.asked })}"
+pub fn extra_question(handout: Handout) -> Text? {
+  :found(extra) = handout.extra else return none
+  "Extra: {question(Board { ..handout.riddle.start, asked: extra.asked })}"
 }
 
-fn extra_answer(riddle: Riddle) -> Text {
-  extra = extras.find(riddle) else return "This riddle has no extra question."
-  "Extra answer: {balances_with(extra.asked, amount(riddle.start.measure, extra.answer))}."
+fn extra_answer(handout: Handout) -> Text? {
+  match handout.extra {
+    :not_wanted => none
+    :not_possible => "This riddle has no extra question."
+    :found(extra) => {
+      answer = amount(handout.riddle.start.measure, extra.answer)
+      "Extra answer: {balances_with(extra.asked, answer)}."
+    }
+  }
 }
 
 fn place_name(place: Place) -> Text {
@@ -111,20 +116,21 @@ pub fn hidden_weights(riddle: Riddle) -> List<Text> {
 }
 
 // The lines that end the key.
-pub fn closing(riddle: Riddle, with_extra: Bool) -> List<Text> {
-  var lines = hidden_weights(riddle)
-  if with_extra { lines.push(extra_answer(riddle)) }
+pub fn closing(handout: Handout) -> List<Text> {
+  var lines = hidden_weights(handout.riddle)
+  if extra_answer(handout) is some(answer) { lines.push(answer) }
   lines
 }
 
-pub fn transcript(riddle: Riddle, with_extra: Bool = false) -> Text {
-  var text = ""
+pub fn transcript(handout: Handout) -> Text {
+  riddle = handout.riddle
+  var text = "Riddle {handout.name}\n"
   for index, scale in riddle.start.scales {
     text.add("Scale {letter(index)}: {balance(scale.left, scale.right)}.\n")
   }
 
   text.add("{question(riddle.start)}\n")
-  if with_extra and extra_question(riddle) is some(extra) { text.add("{extra}\n") }
+  if extra_question(handout) is some(extra) { text.add("{extra}\n") }
   text.add("\nKey ({grading(riddle)})\n{opening(riddle)}\n")
   for index, step in riddle.steps {
     said = caption(riddle.boards[index], step)
@@ -132,7 +138,7 @@ pub fn transcript(riddle: Riddle, with_extra: Bool = false) -> Text {
   }
 
   end = conclusion(riddle)
-  text + "{end.action}\n   {end.reason}\n{closing(riddle, with_extra).join("\n")}\n"
+  text + "{end.action}\n   {end.reason}\n{closing(handout).join("\n")}\n"
 }
 
 // What a worksheet calls the riddle at this index.

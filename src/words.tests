@@ -1,4 +1,5 @@
 import ./boards { Swap }
+import ./handouts { plain, with_extra }
 import ./maker { Order }
 import ./notation { board, pan }
 import ./worksheets { Counts, Plan }
@@ -11,7 +12,8 @@ test "a riddle with each kind of step" {
   start = board("pear = 2 lemon, 2 pear + lemon + 1 = 16", "lemon")
   swap = Swap { source: 0, side: :left, place: :pan(1, :left), times: 2 }
   steps: List<Step> = [:remove(1, pan("1")), :swap(swap), :share(1, 5)]
-  expect transcript(Riddle.of([1, 3, 1, 1, 6, 1, 1, 1], start, steps)) == """
+  expect transcript(plain(Riddle.of([1, 3, 1, 1, 6, 1, 1, 1], start, steps))) == """
+    Riddle name
     Scale A: 1 pear balances 2 lemons.
     Scale B: 1 lemon, 2 pears and a weight of 1 balance a weight of 16.
     What weight balances 1 lemon?
@@ -57,24 +59,26 @@ test "the key names the distraction" {
 }
 
 test "an extra question is worded and measured like the first" {
-  riddle = maker.make(Order { seed: 2, grade: :easy, fruit_only: true })
-  expect extra_question(riddle) == "Extra: How many strawberries balance 4 bananas and 1 pineapple?"
-  expect extra_answer(riddle) == "Extra answer: 4 bananas and 1 pineapple balance 14 strawberries."
+  handout = with_extra(Order { seed: 2, grade: :easy, fruit_only: true })
+  expect extra_question(handout)
+    == "Extra: How many strawberries balance 4 bananas and 1 pineapple?"
+  expect extra_answer(handout) == "Extra answer: 4 bananas and 1 pineapple balance 14 strawberries."
 }
 
 test "an extra question adds a line after the first, and a last line, and changes no other" {
-  riddle = maker.make(Order { seed: 1, grade: :medium, distraction: true })
-  var lines = transcript(riddle).lines().map(line => "{line}")
-  expect lines[3] == question(riddle.start) and lines[lines.size - 1].starts_with("Other weights ")
-  lines.insert(4, "Extra: What weight balances 4 apples and 1 pineapple?")
+  handout = with_extra(Order { seed: 1, grade: :medium, distraction: true })
+  riddle = handout.riddle
+  var lines = transcript(plain(riddle)).lines().map(line => "{line}")
+  expect lines[4] == question(riddle.start) and lines[lines.size - 1].starts_with("Other weights ")
+  lines.insert(5, "Extra: What weight balances 4 apples and 1 pineapple?")
   lines.push("Extra answer: 4 apples and 1 pineapple balance a weight of 32.")
-  expect transcript(riddle, with_extra: true) == lines.join("\n") + "\n"
+  expect transcript(handout) == lines.join("\n") + "\n"
 }
 
 test "only the key says that there's no extra question" {
-  riddle = maker.make(Order { seed: each(11, 13), grade: :medium })
-  expect transcript(riddle, with_extra: true)
-    == transcript(riddle) + "This riddle has no extra question.\n"
+  handout = with_extra(Order { seed: each(11, 13), grade: :medium })
+  expect transcript(handout)
+    == transcript(plain(handout.riddle)) + "This riddle has no extra question.\n"
 }
 
 test "a worksheet's answers give each riddle's name, answer, distraction and first step" {
