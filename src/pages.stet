@@ -1,10 +1,10 @@
 // Lays out whole pages, as SVG files.
 import markup
 import unicode/wrapping
-import ./boards { Board, Scale, Step }
+import ./boards { Board, Step }
 import ./drawing
 import ./handouts { Handout }
-import ./pans { Pan }
+import ./pages/cards { Card, Look }
 import ./sheets { Reader }
 import ./words { Answers, Caption }
 
@@ -13,40 +13,6 @@ const title = "Fruit on the Scales"
 
 const margin = 40
 const gap = 20
-const card_width = 500
-
-// The room on a card above its scale, for the label, and below it.
-const card_top = 26
-const card_bottom = 16
-
-// How a card is colored. Each is a class in the style sheet.
-table Look | note: Str {
-  plain    | ""
-  question | ""
-  changed  | "changed"
-  source   | "used for the swap"
-  spare    | "not needed"
-  solved   | ""
-}
-
-// A scale in a frame.
-data Card { label: Text, look: Look, picture: Html }
-
-fn plain_card(index: Size, scale: Scale) -> Card {
-  Card { label: words.letter(index), look: :plain, picture: drawing.level_scale(scale) }
-}
-
-fn placed(card: Card, x: Int, y: Int, height: Int) -> Html {
-  """
-    <g transform='translate({x} {y})'>
-    <rect class='card {card.look.name}' width='{card_width}' height='{height}' rx='16'/>
-    <text class='heading' x='16' y='33'>{card.label}</text>
-    <text class='quiet end' x='{card_width - 16}' y='31'>{card.look.note}</text>
-    <g transform='translate({card_width / 2} {height - card_bottom})'>{card.picture}</g>
-    </g>
-
-    """
-}
 
 fn line(class: Str, x: Int, y: Int, text: Str) -> Html {
   "<text class='{class}' x='{x}' y='{y}'>{text}</text>\n"
@@ -54,15 +20,9 @@ fn line(class: Str, x: Int, y: Int, text: Str) -> Html {
 
 fn blank(x: Int, y: Int, length: Int) -> Html { "<path class='blank' d='M{x} {y}h{length}'/>\n" }
 
-fn page_width(columns: Int) -> Int { 2 * margin + columns * (card_width + gap) - gap }
+fn page_width(columns: Int) -> Int { 2 * margin + columns * (cards.width + gap) - gap }
 
-fn card_x(column: Int) -> Int { margin + column * (card_width + gap) }
-
-fn loads(board: Board) -> List<Pan> {
-  board.scales.flat_map(scale => [scale.left, scale.right]) + [board.asked]
-}
-
-fn card_height(shown: [Pan]) -> Int { card_top + drawing.scale_height(shown) + card_bottom }
+fn card_x(column: Int) -> Int { margin + column * (cards.width + gap) }
 
 // The page has no size of its own, so it's fitted to the window or the paper.
 fn page(name: Str, width: Int, height: Int, body: [Html]) -> Text {
@@ -85,7 +45,8 @@ pub fn riddle_page(handout: Handout) -> Text {
   Handout { name, riddle, .. } = handout
   width = page_width(2)
   middle = width / 2
-  height = card_height(loads(riddle.start)) + gap
+  shown = cards.for_pupils(riddle.start)
+  height = cards.tallest(shown) + gap
   var body: List<Html> = [
     line("title", margin, 80, title),
     line("end", width - margin - 270, 80, "Name"),
@@ -95,17 +56,16 @@ pub fn riddle_page(handout: Handout) -> Text {
 
   scales = riddle.start.scales
   var y = 150
-  for index, scale in scales {
+  for index in 0..scales.size {
     is_alone = index % 2 == 0 and index == scales.size - 1
-    x = if is_alone { middle - card_width / 2 } else { card_x(index % 2) }
-    body.push(placed(plain_card(index, scale), x, y, height))
+    x = if is_alone { middle - cards.width / 2 } else { card_x(index % 2) }
+    body.push(shown[index].drawn(x, y, height))
     if index % 2 == 1 or is_alone { y += height + gap }
   }
 
   body.push(line("heading middle", middle, y + 40, words.question(riddle.start)))
   y += 66
-  card = Card { label: "", look: :question, picture: drawing.question_scale(riddle.start.asked) }
-  body.push(placed(card, middle - card_width / 2, y, height))
+  body.push(Card { ..shown[scales.size], label: "" }.drawn(middle - cards.width / 2, y, height))
   y += height + 64
   body.append(answer_blank(middle, y))
   if words.extra_question(handout) is some(extra) {
@@ -133,7 +93,7 @@ const note_indent = 40
 const key_top = 90
 
 // The opening, a step or the answer, which stays whole on one sheet. `notes` go under the cards.
-data Part { caption: Caption, cards: List<Card>, card_height: Int, notes: List<Text> = [] }
+data Part { caption: Caption, cards: List<Card>, notes: List<Text> = [] }
 
 // A sheet that's being filled from the top. `y` is where the next thing goes.
 type Draft { body: List<Html> = [], y: Int }
@@ -152,19 +112,18 @@ fn Draft.add_caption(edit self, caption: Caption) {
   @y += 14
 }
 
-fn Draft.add_cards(edit self, cards: [Card], height: Int) {
-  for index, card in cards {
-    column = index % key_columns
-    if column == 0 and index > 0 { @y += height + gap }
-    @body.push(placed(card, card_x(column), @y, height))
+fn Draft.add_cards(edit self, shown: [Card], columns: Size) {
+  for index, row in shown.chunks(columns) {
+    if index > 0 { @y += gap }
+    height = cards.tallest(row)
+    for column, card in row { @body.push(card.drawn(card_x(column), @y, height)) }
+    @y += height
   }
-
-  @y += height
 }
 
 fn Draft.add(edit self, part: Part) {
   @add_caption(part.caption)
-  @add_cards(part.cards, part.card_height)
+  @add_cards(part.cards, key_columns)
   for note in part.notes {
     @y += 30
     @body.push(line("quiet", margin, @y, note))
@@ -180,7 +139,7 @@ fn Part.height(self) -> Size {
 // Draws the scales, and marks those that took part in the step that led here. Only the opening,
 // which has no step, shows the distraction.
 fn board_part(caption: Caption, board: Board, step: Step?, distraction: Size?) -> Part {
-  var cards = List<Card>(), shown: List<Pan> = [board.asked]
+  var shown = List<Card>()
   for index, scale in board.scales {
     if index == distraction and step is not none { continue }
     look: Look = match step {
@@ -189,13 +148,12 @@ fn board_part(caption: Caption, board: Board, step: Step?, distraction: Size?) -
       else => if index == distraction { :spare } else { :plain }
     }
 
-    cards.push(Card { label: words.letter(index), look, picture: drawing.level_scale(scale) })
-    shown.extend([scale.left, scale.right])
+    shown.push(cards.for_scale(index, scale, look))
   }
 
   look: Look = if step is some(taken) and taken.target() is none { :changed } else { :question }
-  cards.push(Card { label: "Question", look, picture: drawing.question_scale(board.asked) })
-  Part { caption, cards, card_height: card_height(shown) }
+  shown.push(cards.for_question(board.asked, look))
+  Part { caption, cards: cards.evened(shown) }
 }
 
 fn key_parts(handout: Handout) -> List<Part> {
@@ -210,8 +168,7 @@ fn key_parts(handout: Handout) -> List<Part> {
 
   parts.push(Part {
     caption: words.conclusion(riddle),
-    cards: [Card { label: "Question", look: :solved, picture: drawing.level_scale(riddle.solved) }],
-    card_height: card_height([riddle.solved.left, riddle.solved.right]),
+    cards: [cards.for_answer(riddle.solved)],
     notes: words.closing(handout),
   })
 
@@ -275,27 +232,14 @@ fn Draft.add_riddle(edit self, number: Str, board: Board) {
   @body.push(line("heading", margin + 110, @y + 34, words.question(board)))
   @y += 30
 
-  var cards = List<Card>()
-  for index, scale in board.scales { cards.push(plain_card(index, scale)) }
-  cards.push(Card {
-    label: "Question",
-    look: :question,
-    picture: drawing.question_scale(board.asked),
-  })
-
-  // A scale has two pans. Each row is only as tall as its own need, so that more riddles fit.
-  shown = loads(board)
-  for first in 0..cards.size by pupil_columns {
-    @y += gap
-    @add_cards(
-      cards[first..].first_items(pupil_columns),
-      card_height(shown[2 * first..].first_items(2 * pupil_columns)),
-    )
-  }
+  // Each row is only as tall as its own need, so that more riddles fit.
+  shown = cards.for_pupils(board)
+  @y += gap
+  @add_cards(shown, pupil_columns)
 
   // The answer goes beside the question's card, or under it if that's on the right.
-  is_below = cards.size % pupil_columns == 0
-  y = if is_below { @y + 48 } else { @y - card_bottom }
+  is_below = shown.size % pupil_columns == 0
+  y = if is_below { @y + 48 } else { @y - cards.room_below }
   @body.push(line("end", card_x(1) + 190, y - 2, "Answer"))
   @body.push(blank(card_x(1) + 200, y, 260))
   if is_below { @y = y + 8 }

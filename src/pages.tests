@@ -1,6 +1,7 @@
 import ./handouts { plain, with_extra }
 import ./maker { Order }
 import ./notation { board }
+import ./pans { Pan }
 import ./reading { Seen, captions_in, headings_in, height_of, lines_in, scales_in }
 import ./riddles { Grade, Riddle }
 import ./words { Marking }
