@@ -1,82 +1,72 @@
 // Lays out whole pages, as SVG files.
 import markup
-import unicode/wrapping
 import ./boards { Board, Step }
-import ./drawing
 import ./handouts { Handout }
 import ./pages/cards { Card, Look }
+import ./pages/drafts { Draft, margin, title }
 import ./sheets { Reader }
 import ./words { Answers, Caption }
 
-const style: Html = embed "art/style.svg"
-const title = "Fruit on the Scales"
+const riddle_columns = 2
+const riddle_width = drafts.width_for(riddle_columns)
+const middle = riddle_width / 2
 
-const margin = 40
-const gap = 20
+const name_blank_length = 260
 
-fn line(class: Str, x: Int, y: Int, text: Str) -> Html {
-  "<text class='{class}' x='{x}' y='{y}'>{text}</text>\n"
+// With its label, an answer's blank is roughly in the middle of the page.
+const answer_blank_x = middle - 40
+const answer_blank_length = 170
+
+// There's room to spare on this page, so its cards are taller than they need to be.
+const card_headroom = 20
+
+// How far each thing is below the one before it, going by a line's baseline.
+const above_premise = 42
+const above_scales = 28
+const above_question = 60
+const above_question_card = 26
+const above_answer = 64
+const above_extra_question = 70
+const above_extra_answer = 60
+const above_riddle_name = 50
+
+fn add_heading(edit draft: Draft) {
+  draft.write("title", margin, title)
+  draft.add_blank("Name", riddle_width - margin - name_blank_length, name_blank_length)
+  draft.go_down(above_premise)
+  draft.write("quiet", margin, "These scales balance. Fruits of the same kind weigh the same.")
 }
 
-fn blank(x: Int, y: Int, length: Int) -> Html { "<path class='blank' d='M{x} {y}h{length}'/>\n" }
-
-fn page_width(columns: Int) -> Int { 2 * margin + columns * (cards.width + gap) - gap }
-
-fn card_x(column: Int) -> Int { margin + column * (cards.width + gap) }
-
-// The page has no size of its own, so it's fitted to the window or the paper.
-fn page(name: Str, width: Int, height: Int, body: [Html]) -> Text {
-  svg: Html = """
-    <svg xmlns='http://www.w3.org/2000/svg' viewBox='0 0 {width} {height}' preserveAspectRatio='xMidYMin'>
-    <title>{name}</title>
-    {style}{drawing.artwork}<rect width='{width}' height='{height}' fill='#fff'/>
-    {Html.join(body)}</svg>
-
-    """
-  svg.xml()
+fn add_scales_and_question(edit draft: Draft, start: Board) {
+  var shown = cards.evened(cards.for_pupils(start), card_headroom)
+  question = shown.pop() else panic("the question has a card")
+  draft.go_down(above_scales)
+  draft.add_cards(shown, riddle_columns, is_centered: true)
+  draft.go_down(above_question)
+  draft.write("heading middle", middle, words.question(start))
+  draft.go_down(above_question_card)
+  draft.add_cards([Card { ..question, label: "" }], riddle_columns, is_centered: true)
+  draft.go_down(above_answer)
+  draft.add_blank("Answer", answer_blank_x, answer_blank_length)
 }
 
-fn answer_blank(middle: Int, y: Int) -> List<Html> {
-  [line("end", middle - 50, y, "Answer"), blank(middle - 40, y + 2, 170)]
+// In the first question's bold type, a long one wouldn't fit between the margins.
+fn add_extra_question(edit draft: Draft, question: Str) {
+  draft.go_down(above_extra_question)
+  draft.write("middle", middle, question)
+  draft.go_down(above_extra_answer)
+  draft.add_blank("Answer", answer_blank_x, answer_blank_length)
 }
 
 // The pupil's page. It has the riddle's name, so that it can be matched with its key.
 pub fn riddle_page(handout: Handout) -> Text {
-  Handout { name, riddle, .. } = handout
-  width = page_width(2)
-  middle = width / 2
-  shown = cards.for_pupils(riddle.start)
-  height = cards.tallest(shown) + gap
-  var body: List<Html> = [
-    line("title", margin, 80, title),
-    line("end", width - margin - 270, 80, "Name"),
-    blank(width - margin - 260, 82, 260),
-    line("quiet", margin, 122, "These scales balance. Fruits of the same kind weigh the same."),
-  ]
-
-  scales = riddle.start.scales
-  var y = 150
-  for index in 0..scales.size {
-    is_alone = index % 2 == 0 and index == scales.size - 1
-    x = if is_alone { middle - cards.width / 2 } else { card_x(index % 2) }
-    body.push(shown[index].drawn(x, y, height))
-    if index % 2 == 1 or is_alone { y += height + gap }
-  }
-
-  body.push(line("heading middle", middle, y + 40, words.question(riddle.start)))
-  y += 66
-  body.push(Card { ..shown[scales.size], label: "" }.drawn(middle - cards.width / 2, y, height))
-  y += height + 64
-  body.append(answer_blank(middle, y))
-  if words.extra_question(handout) is some(extra) {
-    // In the first question's bold type, a long one wouldn't fit between the margins.
-    body.push(line("middle", middle, y + 70, extra))
-    y += 130
-    body.append(answer_blank(middle, y))
-  }
-
-  body.push(line("small", margin, y + 50, name))
-  page(title, width, y + 50 + margin, body)
+  var draft = Draft { y: drafts.title_baseline }
+  add_heading(edit draft)
+  add_scales_and_question(edit draft, handout.riddle.start)
+  if words.extra_question(handout) is some(question) { add_extra_question(edit draft, question) }
+  draft.go_down(above_riddle_name)
+  draft.write("small", margin, handout.name)
+  draft.finished(title, riddle_width)
 }
 
 // As many cards as fit across a sheet of the key.
@@ -85,55 +75,20 @@ const key_columns = 3
 // How many letters surely fit across the key, in its boldest type.
 const caption_letters = 92.0
 
-// The same for a note in a worksheet's answers, which is indented and in plain type.
-const note_letters = 112.0
-const note_indent = 40
-
-// The room that a sheet's title takes.
-const key_top = 90
+const below_key_title = 10
+const above_caption = 16
+const below_caption = 14
 
 // The opening, a step or the answer, which stays whole on one sheet. `notes` go under the cards.
 data Part { caption: Caption, cards: List<Card>, notes: List<Text> = [] }
 
-// A sheet that's being filled from the top. `y` is where the next thing goes.
-type Draft { body: List<Html> = [], y: Int }
-
-fn Draft.add_wrapped(edit self, class: Str, x: Int, letters: F64, text: Str) {
-  for row in wrapping.at_spaces(text, letters, word => F64(word.size)) {
-    @y += 30
-    @body.push(line(class, x, @y, row))
-  }
-}
-
-fn Draft.add_caption(edit self, caption: Caption) {
-  @y += 16
-  @add_wrapped("heading", margin, caption_letters, caption.action)
-  @add_wrapped("quiet", margin, caption_letters, caption.reason)
-  @y += 14
-}
-
-fn Draft.add_cards(edit self, shown: [Card], columns: Size) {
-  for index, row in shown.chunks(columns) {
-    if index > 0 { @y += gap }
-    height = cards.tallest(row)
-    for column, card in row { @body.push(card.drawn(card_x(column), @y, height)) }
-    @y += height
-  }
-}
-
-fn Draft.add(edit self, part: Part) {
-  @add_caption(part.caption)
-  @add_cards(part.cards, key_columns)
-  for note in part.notes {
-    @y += 30
-    @body.push(line("quiet", margin, @y, note))
-  }
-}
-
-fn Part.height(self) -> Size {
-  var trial = Draft { y: 0 }
-  trial.add(self)
-  trial.y
+fn add_part(edit draft: Draft, part: Part) {
+  draft.go_down(above_caption)
+  draft.add_wrapped("heading", margin, caption_letters, part.caption.action)
+  draft.add_wrapped("quiet", margin, caption_letters, part.caption.reason)
+  draft.go_down(below_caption)
+  draft.add_cards(part.cards, key_columns)
+  for note in part.notes { draft.add_line("quiet", margin, note) }
 }
 
 // Draws the scales, and marks those that took part in the step that led here. Only the opening,
@@ -176,11 +131,12 @@ fn key_parts(handout: Handout) -> List<Part> {
 }
 
 fn key_sheet(heading: Str, parts: [Part]) -> Text {
-  var draft = Draft { y: key_top }
-  draft.body.push(line("title", margin, 80, "{title}: the key"))
-  draft.body.push(line("end", Reader.teacher.width - margin, 80, heading))
-  for part in parts { draft.add(part) }
-  page("{title}: the key", Reader.teacher.width, draft.y + margin, draft.body)
+  var draft = Draft { y: drafts.title_baseline }
+  draft.write("title", margin, "{title}: the key")
+  draft.write("end", Reader.teacher.width - margin, heading)
+  draft.go_down(below_key_title)
+  for part in parts { add_part(edit draft, part) }
+  draft.finished("{title}: the key", Reader.teacher.width)
 }
 
 // The teacher's sheets, which redraw the scales after each step. A worksheet's riddle has a number.
@@ -188,7 +144,8 @@ pub fn key_sheets(handout: Handout, number: Str? = none) -> List<Text> {
   Handout { name, riddle, .. } = handout
   label = if number is some(shown) { "{shown}: Riddle" } else { "Riddle" }
   parts = key_parts(handout)
-  divided = sheets.divide(:teacher, parts.map(part => part.height()), key_top + margin)
+  heights = parts.map(part => drafts.height_taken((edit trial) => add_part(edit trial, part)))
+  divided = sheets.divide(:teacher, heights, drafts.title_baseline + below_key_title + margin)
   var drawn = List<Text>()
   for index, sheet in divided {
     place = if divided.size > 1 { ", sheet {index + 1} of {divided.size}" } else { "" }
@@ -199,85 +156,105 @@ pub fn key_sheets(handout: Handout, number: Str? = none) -> List<Text> {
   drawn
 }
 
+// How many letters surely fit across the answers, in an answer's bold type and in a note's plain.
+const answer_letters = 92.0
+const note_letters = 112.0
+const note_indent = 40
+
+const below_answers_title = 10
+const above_marking = 24
+
 // A worksheet's answers, on one sheet that's as wide as a key's.
 pub fn answers_sheet(answers: Answers) -> Text {
-  var draft = Draft { y: key_top }
-  draft.body.push(line("title", margin, 80, answers.heading))
+  var draft = Draft { y: drafts.title_baseline }
+  draft.write("title", margin, answers.heading)
+  draft.go_down(below_answers_title)
   for marking in answers.markings {
-    draft.y += 24
-    draft.add_wrapped("heading", margin, caption_letters, marking.answer)
+    draft.go_down(above_marking)
+    draft.add_wrapped("heading", margin, answer_letters, marking.answer)
     for note in marking.notes {
       draft.add_wrapped("", margin + note_indent, note_letters, note)
     }
   }
 
-  page("{title}: the answers", Reader.teacher.width, draft.y + margin, draft.body)
+  draft.finished("{title}: the answers", Reader.teacher.width)
 }
 
 const pupil_columns = 2
 
-// The room that the heading of a pupils' sheet takes.
-const pupil_top = 126
+// A sheet's heading has three lines. Each distance is from one baseline to the next.
+const first_baseline = 62
+const above_shared_premise = 36
+const above_reminder = 28
+const heading_height = first_baseline + above_shared_premise + above_reminder
+const pupil_blank_length = 320
+
+// A riddle has a line across the sheet, then its number and its question, and then its cards.
+const above_divider = 28
+const above_number = 34
+const question_indent = 110
+const above_cards = 16
+
+// An answer's blank is in the right-hand column. It only needs room if a card is there too.
+const marked_blank_x = drafts.column_x(1) + 200
+const marked_blank_length = 260
+const above_blank = 46
+const below_blank = 10
 
 // Chromium's own footer has the file's name, which tells the grades and the options. It leaves out
 // its header and footer if the page has its own, so this gives it empty ones.
 const bare_paper: Html = embed "art/bare_paper.svg"
 
-// A riddle on a worksheet, under a line that sets it apart.
-fn Draft.add_riddle(edit self, number: Str, board: Board) {
-  @y += 28
+fn add_pupils_heading(edit draft: Draft, heading: Str) {
+  draft.go_down(first_baseline)
+  draft.write("heading", margin, heading)
+  draft.add_blank("Name", Reader.pupil.width - margin - pupil_blank_length, pupil_blank_length)
+  draft.go_down(above_shared_premise)
+  premise = "These scales balance. Within a riddle, fruits of the same kind weigh the same."
+  draft.write("quiet", margin, premise)
+  draft.go_down(above_reminder)
+  draft.write("quiet", margin, "Each riddle has its own weights.")
+}
+
+fn add_riddle(edit draft: Draft, number: Str, start: Board) {
+  draft.go_down(above_divider)
   across = Reader.pupil.width - 2 * margin
-  @body.push("<path stroke='#26303a' stroke-width='4' d='M{margin} {@y}h{across}'/>\n")
-  @body.push(line("heading", margin, @y + 34, number))
-  @body.push(line("heading", margin + 110, @y + 34, words.question(board)))
-  @y += 30
+  draft.body.push("<path stroke='#26303a' stroke-width='4' d='M{margin} {draft.y}h{across}'/>\n")
+  draft.go_down(above_number)
+  draft.write("heading", margin, number)
+  draft.write("heading", margin + question_indent, words.question(start))
+  draft.go_down(above_cards)
 
-  // Each row is only as tall as its own need, so that more riddles fit.
-  shown = cards.for_pupils(board)
-  @y += gap
-  @add_cards(shown, pupil_columns)
+  // The cards aren't evened, so that more riddles fit.
+  shown = cards.for_pupils(start)
+  draft.add_cards(shown, pupil_columns)
 
-  // The answer goes beside the question's card, or under it if that's on the right.
-  is_below = shown.size % pupil_columns == 0
-  y = if is_below { @y + 48 } else { @y - cards.room_below }
-  @body.push(line("end", card_x(1) + 190, y - 2, "Answer"))
-  @body.push(blank(card_x(1) + 200, y, 260))
-  if is_below { @y = y + 8 }
-}
-
-fn riddle_height(board: Board) -> Size {
-  var trial = Draft { y: 0 }
-  trial.add_riddle("", board)
-  trial.y
-}
-
-fn pupils_heading(place: Str) -> List<Html> {
-  right = Reader.pupil.width - margin
-  [
-    line("heading", margin, 62, place),
-    line("end", right - 330, 62, "Name"),
-    blank(right - 320, 64, 320),
-    line(
-      "quiet",
-      margin,
-      98,
-      "These scales balance. Within a riddle, fruits of the same kind weigh the same.",
-    ),
-    line("quiet", margin, pupil_top, "Each riddle has its own weights."),
-  ]
+  // The blank goes under the question's card if that's on the right, or else level with its foot.
+  if shown.size % pupil_columns == 0 {
+    draft.go_down(above_blank)
+    draft.add_blank("Answer", marked_blank_x, marked_blank_length)
+    draft.go_down(below_blank)
+  } else {
+    raised_by = cards.room_below + drafts.blank_drop
+    draft.add_blank("Answer", marked_blank_x, marked_blank_length, raised_by)
+  }
 }
 
 // A worksheet as the pupils get it. This is only given each riddle's start, so it can't tell them a
 // name, the steps or the distraction.
 pub fn pupils_sheets(seed: Int, starts: [Board]) -> List<Text> {
-  divided = sheets.divide(:pupil, starts.map(board => riddle_height(board)), pupil_top + margin)
+  heights = starts.map(start => {
+    drafts.height_taken((edit trial) => add_riddle(edit trial, "", start))
+  })
+
+  divided = sheets.divide(:pupil, heights, heading_height + margin)
   var drawn = List<Text>()
   for index, sheet in divided {
-    heading = pupils_heading("Worksheet {seed}, sheet {index + 1} of {divided.size}")
-    var draft = Draft { body: heading, y: pupil_top }
-    for at in sheet.first..sheet.end { draft.add_riddle(words.number(at), starts[at]) }
+    var draft = Draft { y: 0 }
+    add_pupils_heading(edit draft, "Worksheet {seed}, sheet {index + 1} of {divided.size}")
+    for at in sheet.first..sheet.end { add_riddle(edit draft, words.number(at), starts[at]) }
     draft.body.push(bare_paper)
-    drawn.push(page(title, Reader.pupil.width, draft.y + margin, draft.body))
+    drawn.push(draft.finished(title, Reader.pupil.width))
   }
 
   drawn

@@ -25,8 +25,8 @@ fn whole_key(riddle: Riddle) -> Text {
   svg
 }
 
-expect page_width(key_columns) == Reader.teacher.width
-expect page_width(pupil_columns) == Reader.pupil.width
+expect drafts.width_for(key_columns) == Reader.teacher.width
+expect drafts.width_for(pupil_columns) == Reader.pupil.width
 
 test "the pupil's page shows the scales and the question, and not the answer" {
   riddle = maker.make(Order { seed: each(0..5), grade: each(Grade.all) })
