@@ -3,6 +3,8 @@ import io
 import ./handouts { Handout }
 import ./maker { Order }
 import ./pages
+import ./pages/key_sheets
+import ./pages/riddle_page
 import ./riddles { Grade }
 import ./words
 import ./worksheets { Counts, Plan, Seed }
@@ -74,10 +76,10 @@ fn run_riddle(order: Order, wants_extra: Bool, out: cli.File?) {
   if out is some(folder) { io.make_folders(folder.path()) }
 
   // The key comes first, so that a run that's cut short leaves no riddle without one.
-  key_sheets = pages.key_sheets(handout)
-  save_sheets(out, key_name, key_sheets)
-  io.save(picture_path(out, riddle_name), pages.riddle_page(handout))
-  key_files = if key_sheets.size > 1 { "the key's sheets, {key_name}*" } else { key_name }
+  key = key_sheets.draw(handout)
+  save_sheets(out, key_name, key)
+  io.save(picture_path(out, riddle_name), riddle_page.draw(handout))
+  key_files = if key.size > 1 { "the key's sheets, {key_name}*" } else { key_name }
   io.write_stdout("{words.transcript(handout)}\nSaved {riddle_name}.svg and {key_files}.svg.\n")
 }
 
@@ -89,7 +91,7 @@ fn run_worksheet(plan: Plan, out: cli.File?) {
   // The pupils' sheets come last, so that a run that's cut short leaves none that can't be marked.
   for index, entry in entries {
     handout = Handout { name: entry.order.name(), riddle: entry.riddle }
-    save_sheets(out, "{name}-no{index + 1}-key", pages.key_sheets(handout, words.number(index)))
+    save_sheets(out, "{name}-no{index + 1}-key", key_sheets.draw(handout, words.number(index)))
   }
 
   answers = words.answers(name, entries)

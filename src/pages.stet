@@ -1,160 +1,10 @@
-// Lays out whole pages, as SVG files.
+// Lays out a worksheet's pages, as SVG files.
 import markup
-import ./boards { Board, Step }
-import ./handouts { Handout }
-import ./pages/cards { Card, Look }
+import ./boards { Board }
+import ./pages/cards
 import ./pages/drafts { Draft, margin, title }
 import ./sheets { Reader }
-import ./words { Answers, Caption }
-
-const riddle_columns = 2
-const riddle_width = drafts.width_for(riddle_columns)
-const middle = riddle_width / 2
-
-const name_blank_length = 260
-
-// With its label, an answer's blank is roughly in the middle of the page.
-const answer_blank_x = middle - 40
-const answer_blank_length = 170
-
-// There's room to spare on this page, so its cards are taller than they need to be.
-const card_headroom = 20
-
-// How far each thing is below the one before it, going by a line's baseline.
-const above_premise = 42
-const above_scales = 28
-const above_question = 60
-const above_question_card = 26
-const above_answer = 64
-const above_extra_question = 70
-const above_extra_answer = 60
-const above_riddle_name = 50
-
-fn add_heading(edit draft: Draft) {
-  draft.write("title", margin, title)
-  draft.add_blank("Name", riddle_width - margin - name_blank_length, name_blank_length)
-  draft.go_down(above_premise)
-  draft.write("quiet", margin, "These scales balance. Fruits of the same kind weigh the same.")
-}
-
-fn add_scales_and_question(edit draft: Draft, start: Board) {
-  var shown = cards.evened(cards.for_pupils(start), card_headroom)
-  question = shown.pop() else panic("the question has a card")
-  draft.go_down(above_scales)
-  draft.add_cards(shown, riddle_columns, is_centered: true)
-  draft.go_down(above_question)
-  draft.write("heading middle", middle, words.question(start))
-  draft.go_down(above_question_card)
-  draft.add_cards([Card { ..question, label: "" }], riddle_columns, is_centered: true)
-  draft.go_down(above_answer)
-  draft.add_blank("Answer", answer_blank_x, answer_blank_length)
-}
-
-// In the first question's bold type, a long one wouldn't fit between the margins.
-fn add_extra_question(edit draft: Draft, question: Str) {
-  draft.go_down(above_extra_question)
-  draft.write("middle", middle, question)
-  draft.go_down(above_extra_answer)
-  draft.add_blank("Answer", answer_blank_x, answer_blank_length)
-}
-
-// The pupil's page. It has the riddle's name, so that it can be matched with its key.
-pub fn riddle_page(handout: Handout) -> Text {
-  var draft = Draft { y: drafts.title_baseline }
-  add_heading(edit draft)
-  add_scales_and_question(edit draft, handout.riddle.start)
-  if words.extra_question(handout) is some(question) { add_extra_question(edit draft, question) }
-  draft.go_down(above_riddle_name)
-  draft.write("small", margin, handout.name)
-  draft.finished(title, riddle_width)
-}
-
-// As many cards as fit across a sheet of the key.
-const key_columns = 3
-
-// How many letters surely fit across the key, in its boldest type.
-const caption_letters = 92.0
-
-const below_key_title = 10
-const above_caption = 16
-const below_caption = 14
-
-// The opening, a step or the answer, which stays whole on one sheet. `notes` go under the cards.
-data Part { caption: Caption, cards: List<Card>, notes: List<Text> = [] }
-
-fn add_part(edit draft: Draft, part: Part) {
-  draft.go_down(above_caption)
-  draft.add_wrapped("heading", margin, caption_letters, part.caption.action)
-  draft.add_wrapped("quiet", margin, caption_letters, part.caption.reason)
-  draft.go_down(below_caption)
-  draft.add_cards(part.cards, key_columns)
-  for note in part.notes { draft.add_line("quiet", margin, note) }
-}
-
-// Draws the scales, and marks those that took part in the step that led here. Only the opening,
-// which has no step, shows the distraction.
-fn board_part(caption: Caption, board: Board, step: Step?, distraction: Size?) -> Part {
-  var shown = List<Card>()
-  for index, scale in board.scales {
-    if index == distraction and step is not none { continue }
-    look: Look = match step {
-      some(taken) if taken.target() == index => :changed
-      some(taken) if taken.source() == index => :source
-      else => if index == distraction { :spare } else { :plain }
-    }
-
-    shown.push(cards.for_scale(index, scale, look))
-  }
-
-  look: Look = if step is some(taken) and taken.target() is none { :changed } else { :question }
-  shown.push(cards.for_question(board.asked, look))
-  Part { caption, cards: cards.evened(shown) }
-}
-
-fn key_parts(handout: Handout) -> List<Part> {
-  riddle = handout.riddle
-  opening = Caption { action: words.question(riddle.start), reason: words.opening(riddle) }
-  var parts: List<Part> = [board_part(opening, riddle.start, none, riddle.distraction)]
-  for index, step in riddle.steps {
-    caption = words.caption(riddle.boards[index], step)
-    numbered = Caption { ..caption, action: "{index + 1}. {caption.action}" }
-    parts.push(board_part(numbered, riddle.boards[index + 1], step, riddle.distraction))
-  }
-
-  parts.push(Part {
-    caption: words.conclusion(riddle),
-    cards: [cards.for_answer(riddle.solved)],
-    notes: words.closing(handout),
-  })
-
-  parts
-}
-
-fn key_sheet(heading: Str, parts: [Part]) -> Text {
-  var draft = Draft { y: drafts.title_baseline }
-  draft.write("title", margin, "{title}: the key")
-  draft.write("end", Reader.teacher.width - margin, heading)
-  draft.go_down(below_key_title)
-  for part in parts { add_part(edit draft, part) }
-  draft.finished("{title}: the key", Reader.teacher.width)
-}
-
-// The teacher's sheets, which redraw the scales after each step. A worksheet's riddle has a number.
-pub fn key_sheets(handout: Handout, number: Str? = none) -> List<Text> {
-  Handout { name, riddle, .. } = handout
-  label = if number is some(shown) { "{shown}: Riddle" } else { "Riddle" }
-  parts = key_parts(handout)
-  heights = parts.map(part => drafts.height_taken((edit trial) => add_part(edit trial, part)))
-  divided = sheets.divide(:teacher, heights, drafts.title_baseline + below_key_title + margin)
-  var drawn = List<Text>()
-  for index, sheet in divided {
-    place = if divided.size > 1 { ", sheet {index + 1} of {divided.size}" } else { "" }
-    heading = "{label} {name} ({words.grading(riddle)}){place}"
-    drawn.push(key_sheet(heading, parts[sheet.first..sheet.end]))
-  }
-
-  drawn
-}
+import ./words { Answers }
 
 // How many letters surely fit across the answers, in an answer's bold type and in a note's plain.
 const answer_letters = 92.0

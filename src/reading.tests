@@ -1,8 +1,15 @@
 // Reads the scales back out of a picture, as someone who counts what's drawn would.
+import ./boards { Board }
 import ./pans { Pan, Thing }
 
 // `lean` is how much lower the left pan is than the right.
 pub data Seen { left: Pan, right: Pan, lean: Int }
+
+// The scales that a picture of this board should show, with the question's last.
+pub fn expected_scales(board: Board) -> List<Seen> {
+  board.scales.map(scale => Seen { left: scale.left, right: scale.right, lean: 0 })
+    + [Seen { left: board.asked, right: Pan.empty(), lean: 34 }]
+}
 
 fn between(text: Str, open: Str, close: Str) -> Str {
   (_, some(rest)) = text.cut_text(open) else panic("not in the picture")
