@@ -2,8 +2,9 @@ import cli
 import io
 import ./handouts { Handout }
 import ./maker { Order }
-import ./pages
+import ./pages/answers_sheet
 import ./pages/key_sheets
+import ./pages/pupils_sheets
 import ./pages/riddle_page
 import ./riddles { Grade }
 import ./words
@@ -95,9 +96,9 @@ fn run_worksheet(plan: Plan, out: cli.File?) {
   }
 
   answers = words.answers(name, entries)
-  io.save(picture_path(out, "{name}-answers"), pages.answers_sheet(answers))
+  io.save(picture_path(out, "{name}-answers"), answers_sheet.draw(answers))
   starts = entries.map(entry => entry.riddle.start)
-  save_sheets(out, "{name}-pupils", pages.pupils_sheets(plan.seed, starts))
+  save_sheets(out, "{name}-pupils", pupils_sheets.draw(plan.seed, starts))
   io.write_stdout("{answers.transcript()}Saved {name}-pupils*.svg, with its answers and keys.\n")
 }
 

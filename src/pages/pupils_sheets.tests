@@ -1,32 +1,8 @@
-import ./notation { board }
-import ./reading { expected_scales, headings_in, height_of, lines_in, scales_in }
-import ./words { Marking }
-import ./worksheets { Counts, Plan }
+import ../notation { board }
+import ../reading { expected_scales, headings_in, height_of, lines_in, scales_in }
+import ../worksheets { Counts, Plan }
 
-expect drafts.width_for(pupil_columns) == Reader.pupil.width
-
-test "the answers' sheet has the lines that are printed, and no others" {
-  plan = Plan { counts: Counts { easy: 2, medium: 1, hard: 0 }, seed: 7, distraction: true }
-  answers = words.answers(plan.name(), worksheets.choose(plan))
-  expect lines_in(answers_sheet(answers)) == answers.transcript().lines().map(row => "{row.trim()}")
-}
-
-// A riddle's own pans have at most three kinds of thing, and its question has at most two.
-test "the longest answers are wrapped, and still fit on one sheet" {
-  pan = "12 strawberries, 12 watermelons and 12 pineapples"
-  longest = Marking {
-    answer: "No. 12 (medium-1000000000-f-d, 5 steps): 1 watermelon and 1 pineapple balance 12 strawberries.",
-    notes: [
-      "Scale E is a distraction.",
-      "First step: On the right pan of scale A, swap {pan} for {pan}.",
-    ],
-  }
-
-  answers = Answers { heading: "Answers", markings: List.filled(12, longest) }
-  svg = answers_sheet(answers)
-  expect lines_in(svg).size == 1 + 12 * 5 and height_of(svg) <= Reader.teacher.max_height
-  expect lines_in(svg).join(" ") == answers.transcript().words().list().join(" ")
-}
+expect drafts.width_for(columns) == width
 
 fn starts(easy: Int, medium: Int, distraction: Bool) -> List<Board> {
   plan = Plan { counts: Counts { easy, medium, hard: 0 }, seed: 7, distraction }
@@ -35,17 +11,15 @@ fn starts(easy: Int, medium: Int, distraction: Bool) -> List<Board> {
 
 test "the pupils' sheets show each riddle's scales and question, in order" {
   shown = starts(4, 2, each(false, true))
-  drawn = pupils_sheets(7, shown)
+  drawn = draw(7, shown)
   expect drawn.flat_map(svg => scales_in(svg)) == shown.flat_map(start => expected_scales(start))
   expect drawn.size > 1 and drawn.all(svg => height_of(svg) <= Reader.pupil.max_height)
 }
 
 test "a pupils' sheet has a heading, whole riddles and no other words" {
   small = board("2 pear = 6, pear + lemon = 5", "lemon")
-  drawn = pupils_sheets(
-    7,
-    List.filled(3, small) + [board("pear = 2 lemon, 2 pear = apple", "apple", :lemon)],
-  )
+  drawn =
+    draw(7, List.filled(3, small) + [board("pear = 2 lemon, 2 pear = apple", "apple", :lemon)])
   expect drawn.size == 2
   expect lines_in(drawn[0])[0] == "Worksheet 7, sheet 1 of 2"
   expect lines_in(drawn[0]).filter(row => row.starts_with("No. ")) == ["No. 1", "No. 2", "No. 3"]
@@ -67,17 +41,17 @@ test "a pupils' sheet has a heading, whole riddles and no other words" {
 
 // test/printout.py prints them, but only where there's a browser.
 test "each of the pupils' sheets asks for paper with no header or footer" {
-  drawn = pupils_sheets(7, starts(4, 2, each(false, true)))
+  drawn = draw(7, starts(4, 2, each(false, true)))
   expect drawn.size > 1 and drawn.all(svg => svg.contains(bare_paper.text()))
 }
 
 test "any two easy riddles fit on one sheet, even with every pan full" {
   expect starts(12, 0, true).all(start => start.scales.size == 3)
   full = List.filled(each(2, 3), "12 lemon = 12 pear").join(", ")
-  expect pupils_sheets(7, List.filled(2, board(full, "lemon"))).size == 1
+  expect draw(7, List.filled(2, board(full, "lemon"))).size == 1
 }
 
 test "the tallest riddle fits on a sheet" {
   full = List.filled(5, "12 lemon = 12 pear").join(", ")
-  expect pupils_sheets(7, [board(full, "lemon")]).size == 1
+  expect draw(7, [board(full, "lemon")]).size == 1
 }
