@@ -107,13 +107,15 @@ fn is_flag(letter: u8) -> Bool {
   letter.is_letter()  // "--" is accepted too.
 }
 
+const flag_letters = ascii_set_where(letter => is_flag(letter))
+
 // Whether the command line has an option, by its name or its letter. Letters may be joined, as in
 // -fdw1,0,0, where the first that isn't a flag takes the rest as its value.
 fn is_given(name: Str, letter: u8) -> Bool {
   Env.args().any(argument => {
-    rest = (argument.strip_prefix("-") else return false).bytes
-    flag_count = rest.find_where(byte => not is_flag(byte)) else rest.size
-    argument.cut('=').0 == name or rest.first_items(flag_count + 1).has(letter)
+    rest = argument.strip_prefix("-") else return false
+    letters = rest.bytes.first_items(rest.skip(0, flag_letters) + 1)
+    argument.cut('=').0 == name or letters.has(letter)
   })
 }
 
