@@ -49,7 +49,7 @@ fn pile(pan: Pan) -> List<Spot> {
 
   // No piece hides another, or hangs off its pan.
   claim every i in 0..result.size, j in 0..i { are_apart(result[i], result[j]) }
-  claim every place in result { is_over_dish(place) }
+  claim every taken in result { is_over_dish(taken) }
 
   count = pan.piece_count()
   List.filled_by(count, index => spot(index, count))
@@ -57,7 +57,7 @@ fn pile(pan: Pan) -> List<Spot> {
 
 // The height of a scale whose fullest pan is one of these. The empty pan's question mark fits too.
 pub fn scale_height(loads: [Pan]) -> Int {
-  top_row = loads.flat_map(pan => pile(pan)).map(place => -place.y).max() else 0
+  top_row = loads.flat_map(pan => pile(pan)).map(taken => -taken.y).max() else 0
   pan_height + top_row + row_height + tilt
 }
 
@@ -104,7 +104,7 @@ fn load(pan: Pan) -> Html {
 
 // The left pan is `drop` lower than it would be on a level scale, and the right is that much
 // higher.
-fn balance(left: Html, right: Html, drop: Int) -> Html {
+fn scale_holding(left: Html, right: Html, drop: Int) -> Html {
   var trays = List<Html>()
   for (direction, contents) in [(-1, left), (1, right)] {
     x = direction * arm_length
@@ -124,9 +124,9 @@ fn balance(left: Html, right: Html, drop: Int) -> Html {
     """
 }
 
-pub fn level_scale(scale: Scale) -> Html { balance(load(scale.left), load(scale.right), 0) }
+pub fn level_scale(scale: Scale) -> Html { scale_holding(load(scale.left), load(scale.right), 0) }
 
 // With one pan empty this scale isn't balanced, so it's never drawn level.
 pub fn question_scale(asked: Pan) -> Html {
-  balance(load(asked), "<text class='mystery' y='-7'>?</text>", tilt)
+  scale_holding(load(asked), "<text class='mystery' y='-7'>?</text>", tilt)
 }

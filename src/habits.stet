@@ -38,12 +38,12 @@ pub spec fn is_allowed(board: Board, step: Step) -> Bool {
 }
 
 // Whether a swap may change this pan.
-spec fn is_open(board: Board, place: Place) -> Bool {
+spec fn may_swap_in(board: Board, place: Place) -> Bool {
   if place is :pan(index, _) { is_tidy(board, index) }
 }
 
-fn open_places(board: Board) -> List<Place> {
-  claim every place: Place { result.has(place) == is_open(board, place) }
+fn places_to_swap_in(board: Board) -> List<Place> {
+  claim every place: Place { result.has(place) == may_swap_in(board, place) }
 
   var places = List<Place>()
   for index, scale in board.scales {
@@ -122,7 +122,7 @@ fn swaps_to_try(board: Board) -> List<Swap> {
     if is_allowed(board, :swap(swap)) { result.has(swap) }
   }
 
-  places = open_places(board)
+  places = places_to_swap_in(board)
   var swaps = List<Swap>()
   for done, origin in places {
     invariant every swap in swaps { keeps_habits(board, :swap(swap)) }

@@ -8,13 +8,13 @@ import ./pages/pupils_sheets
 import ./pages/riddle_page
 import ./riddles { Grade }
 import ./words
-import ./worksheets { Counts, Plan, Seed }
+import ./worksheets { Mix, Plan, Seed }
 
 // Makes a riddle about fruit on balanced scales, and a key that solves it step by step.
 data Options {
-  grade: Grade?,       // easy (the default) takes 2 or 3 steps, medium 4 or 5, and hard 6 or 7
-  worksheet: Counts?,  // make a worksheet of so many easy, medium and hard riddles, 1 to 12 in all
-  seed: Int?,          // which riddle or worksheet to make, if not a random one
+  grade: Grade?,    // easy (the default) takes 2 or 3 steps, medium 4 or 5, and hard 6 or 7
+  worksheet: Mix?,  // make a worksheet of so many easy, medium and hard riddles, 1 to 12 in all
+  seed: Int?,       // which riddle or worksheet to make, if not a random one
   flags: Flags,
   out: cli.File?,  // the folder to save the pictures in, if not this one
 }
@@ -52,11 +52,11 @@ fn Options.order(self, seed: Int) -> Order {
   Order { seed, grade: @grade else :easy, fruit_only, distraction }
 }
 
-fn Options.plan(self, counts: Counts, seed: Int) -> Plan {
+fn Options.plan(self, mix: Mix, seed: Int) -> Plan {
   Flags { fruit_only, distraction, extra } = @flags
   if extra { fail Conflict.extra }
   if @grade is not none { fail Conflict.grade }
-  Plan { counts, seed: Seed.of(seed) else fail Conflict.seed, fruit_only, distraction }
+  Plan { mix, seed: Seed.of(seed) else fail Conflict.seed, fruit_only, distraction }
 }
 
 fn picture_path(out: cli.File?, name: Str) -> Path {
@@ -150,7 +150,7 @@ fn main() -> u8 {
   seed = options.seed else Random.below(random_seed_count)
   {
     match options.worksheet {
-      some(counts) => run_worksheet(options.plan(counts, seed), options.out)
+      some(mix) => run_worksheet(options.plan(mix, seed), options.out)
       none => run_riddle(options.order(seed), options.flags.extra, options.out)
     }
   } catch e {

@@ -17,7 +17,7 @@ pub fn flags(fruit_only: Bool, distraction: Bool) -> Text {
 // Tells the riddle from all others. A handout's name begins with this.
 pub fn Order.name(self) -> Text { "{@grade.name}-{@seed}{flags(@fruit_only, @distraction)}" }
 
-spec fn fills(riddle: Riddle, order: Order) -> Bool {
+spec fn meets(riddle: Riddle, order: Order) -> Bool {
   step_count = riddle.steps.size
   has_grade = match order.grade {
     :easy => 2 <= step_count <= 3
@@ -117,7 +117,7 @@ fn deal_distraction(edit rng: Rng, board: Board, decoy: Thing, weights: Weights)
 
 // Returns none if this deal doesn't suit the order.
 fn deal(edit rng: Rng, order: Order) -> Riddle? {
-  claim if result is some(riddle) { fills(riddle, order) }
+  claim if result is some(riddle) { meets(riddle, order) }
 
   recipe = recipe_for(order.grade)
   decoy_count = if order.distraction { 1 } else { 0 }
@@ -160,7 +160,7 @@ fn deal(edit rng: Rng, order: Order) -> Riddle? {
 }
 
 pub fn make(order: Order) -> Riddle {
-  claim fills(result, order)
+  claim meets(result, order)
 
   var rng = random.new(order.seed)
   loop {

@@ -52,7 +52,7 @@ test "a distraction has a fruit of its own, and the riddle is as hard without it
 }
 
 test "the distraction may be any of the scales" {
-  places =
+  indexes =
     List.filled_by(20, seed => make(Order { seed, grade: :easy, distraction: true }).distraction)
-  expect places.has(each(0, 1, 2))
+  expect indexes.has(each(0, 1, 2))
 }

@@ -11,9 +11,9 @@ pub fn expected_scales(board: Board) -> List<Seen> {
     + [Seen { left: board.asked, right: Pan.empty(), lean: 34 }]
 }
 
-fn between(text: Str, open: Str, close: Str) -> Str {
-  (_, some(rest)) = text.cut_text(open) else panic("not in the picture")
-  rest.cut_text(close).0
+fn between(text: Str, before: Str, after: Str) -> Str {
+  (_, some(rest)) = text.cut_text(before) else panic("not in the picture")
+  rest.cut_text(after).0
 }
 
 fn number(text: Str) -> Int { text.to_int() else panic("not a number") }

@@ -11,12 +11,12 @@ pub spec fn is_rival(board: Board, answer: Int, ignored: Size?, weights: Weights
   is_whole(weights) and fits(board, weights, ignored) and not is_answer(board, weights, answer)
 }
 
-// Each thing weighs from `low` to `high`. This settles the weights of `open` one at a time.
+// Each thing weighs from `low` to `high`. This settles the weights of `untried` one at a time.
 fn narrow(
   board: Board,
   answer: Int,
   ignored: Size?,
-  open: [Thing],
+  untried: [Thing],
   low: Weights,
   high: Weights,
 ) -> Weights? {
@@ -26,12 +26,12 @@ fn narrow(
     if scale.right.weight(low) > scale.left.weight(high) { return none }
   }
 
-  fruit = open.first() else return if board.has_answer(low, answer) { none } else { low }
+  fruit = untried.first() else return if board.has_answer(low, answer) { none } else { low }
   var next_low = low, next_high = high
   for weight in 1..=max_rival_weight {
     next_low[Int(fruit)] = weight
     next_high[Int(fruit)] = weight
-    rival = narrow(board, answer, ignored, open[1..], next_low, next_high)
+    rival = narrow(board, answer, ignored, untried[1..], next_low, next_high)
     if rival is not none { return rival }
   }
 
@@ -41,10 +41,10 @@ fn narrow(
 pub fn find_rival(board: Board, answer: Int, ignored: Size?) -> Weights? {
   claim if result is some(weights) { is_rival(board, answer, ignored, weights) }
 
-  open = board.fruit()
+  untried = board.fruit()
   var high = [1; kind_count]
-  for fruit in open { high[Int(fruit)] = max_rival_weight }
-  weights = try narrow(board, answer, ignored, open, [1; kind_count], high)
+  for fruit in untried { high[Int(fruit)] = max_rival_weight }
+  weights = try narrow(board, answer, ignored, untried, [1; kind_count], high)
 
   is_sound = pans.are_whole(weights) and board.is_level(weights, ignored)
   if not is_sound or board.has_answer(weights, answer) { panic("the search gave a false rival") }

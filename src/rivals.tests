@@ -1,6 +1,6 @@
 import ./notation { board }
 
-test "scales that leave the answer open have a rival" {
+test "scales that don't determine the answer have a rival" {
   weights = find_rival(board("apple + pear = 12", "pear"), 11, none) else panic("no rival")
   expect weights[Int(Thing.apple)] == 2 and weights[Int(Thing.pear)] == 10
 }

@@ -18,7 +18,7 @@ test "swaps every copy of a group in one step" {
   expect shortest(board("pear = 2 lemon, 2 pear + lemon = 15", "lemon")) == steps
 }
 
-test "finds nothing if the scales leave the answer open" {
+test "finds nothing if the scales don't determine the answer" {
   expect shortest(board("apple + pear = 12", "pear")) is none
 }
 
@@ -57,8 +57,8 @@ fn is_natural(before: Board, step: Step) -> Bool {
   }
 
   for index, scale in before.scales {
-    has_twins = scale.left.things().any(thing => scale.right.count(thing) > 0)
-    if has_twins and step.involves(index) { return false }
+    is_untidy = scale.left.things().any(thing => scale.right.count(thing) > 0)
+    if is_untidy and step.involves(index) { return false }
   }
 
   true

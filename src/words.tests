@@ -2,7 +2,7 @@ import ./boards { Swap }
 import ./handouts { plain, with_extra }
 import ./maker { Order }
 import ./notation { board, pan }
-import ./worksheets { Counts, Plan }
+import ./worksheets { Mix, Plan }
 
 expect contents(pan("strawberry")) == "1 strawberry"
 expect contents(pan("2 strawberry + pear + 5")) == "2 strawberries, 1 pear and a weight of 5"
@@ -82,7 +82,7 @@ test "only the key says that there's no extra question" {
 }
 
 test "a worksheet's answers give each riddle's name, answer, distraction and first step" {
-  plan = Plan { counts: Counts { easy: 1, medium: 0, hard: 0 }, seed: 7, distraction: true }
+  plan = Plan { mix: Mix { easy: 1, medium: 0, hard: 0 }, seed: 7, distraction: true }
   expect answers(plan.name(), worksheets.choose(plan)).transcript() == """
     Answers for worksheet-7-e1-m0-h0-d
     No. 1 (easy-7000-d, 2 steps): 1 apple balances a weight of 4.

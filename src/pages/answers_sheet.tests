@@ -1,9 +1,9 @@
 import ../reading { height_of, lines_in }
 import ../words { Marking }
-import ../worksheets { Counts, Plan }
+import ../worksheets { Mix, Plan }
 
 test "the answers' sheet has the lines that are printed, and no others" {
-  plan = Plan { counts: Counts { easy: 2, medium: 1, hard: 0 }, seed: 7, distraction: true }
+  plan = Plan { mix: Mix { easy: 2, medium: 1, hard: 0 }, seed: 7, distraction: true }
   answers = words.answers(plan.name(), worksheets.choose(plan))
   expect lines_in(draw(answers)) == answers.transcript().lines().map(row => "{row.trim()}")
 }

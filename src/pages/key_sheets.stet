@@ -85,8 +85,8 @@ pub fn draw(handout: Handout, number: Str? = none) -> List<Text> {
   divided = sheets.divide(:teacher, heights, drafts.title_baseline + below_title + margin)
   var drawn = List<Text>()
   for index, sheet in divided {
-    place = if divided.size > 1 { ", sheet {index + 1} of {divided.size}" } else { "" }
-    heading = "{label} {name} ({words.grading(riddle)}){place}"
+    which_sheet = if divided.size > 1 { ", sheet {index + 1} of {divided.size}" } else { "" }
+    heading = "{label} {name} ({words.grading(riddle)}){which_sheet}"
     drawn.push(draw_sheet(heading, parts[sheet.first..sheet.end]))
   }
 

@@ -11,8 +11,8 @@ fn whole_key(riddle: Riddle) -> Text {
   drawn = draw(plain(riddle))
   var svg = copy drawn[0]
   for index in 1..drawn.size {
-    place = ", sheet {index + 1} of {drawn.size}</text>"
-    svg.add(drawn[index].cut_text(place).1 else panic("a sheet doesn't give its place"))
+    which_sheet = ", sheet {index + 1} of {drawn.size}</text>"
+    svg.add(drawn[index].cut_text(which_sheet).1 else panic("a sheet doesn't say which it is"))
   }
 
   svg

@@ -1,11 +1,11 @@
 import ../notation { board }
 import ../reading { expected_scales, headings_in, height_of, lines_in, scales_in }
-import ../worksheets { Counts, Plan }
+import ../worksheets { Mix, Plan }
 
 expect drafts.width_for(columns) == width
 
 fn starts(easy: Int, medium: Int, distraction: Bool) -> List<Board> {
-  plan = Plan { counts: Counts { easy, medium, hard: 0 }, seed: 7, distraction }
+  plan = Plan { mix: Mix { easy, medium, hard: 0 }, seed: 7, distraction }
   worksheets.choose(plan).map(entry => entry.riddle.start)
 }
 
