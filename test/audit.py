@@ -5,23 +5,19 @@ It counts what's drawn, and uses linear algebra where the program searches for r
 Every word on the pages, and all that's printed, has to be true of those counts.
 Give it a number to try that many seeds of each kind of riddle. Each is made with and without -x.
 """
-import glob
 import itertools
-import os
 import re
-import subprocess
-import sys
 from collections import Counter, namedtuple
 from fractions import Fraction
 from xml.etree import ElementTree
 
 import paper
+import program
 import wording
+from program import GRADES, OPTIONS, STEP_COUNTS
 from wording import FRUIT, LETTERS, times
 
 SVG = "{http://www.w3.org/2000/svg}"
-STEP_COUNTS = {"easy": (2, 3), "medium": (4, 5), "hard": (6, 7)}
-OPTIONS = ([], ["-f"], ["-d"], ["-f", "-d"])
 NOTES = {"changed": "changed", "source": "used for the swap", "spare": "not needed"}
 
 # The words above some cards, and each card's scale, label and look. A scale is a pair of pans.
@@ -60,9 +56,7 @@ def read_page(elements):
 
 def read_key(name):
     """Returns the title and the sections of each of the key's sheets."""
-    count = len(glob.glob(f"{name}-key*.svg"))
-    paths = [f"{name}-key.svg", *(f"{name}-key-{number}.svg" for number in range(2, count + 1))]
-    sheets = [ElementTree.parse(path).getroot() for path in paths]
+    sheets = [ElementTree.parse(path).getroot() for path in program.sheet_paths(f"{name}-key")]
     paper.check(sheets)
     titles, sections = [], []
     for sheet in sheets:
@@ -203,9 +197,7 @@ def extra_for(needed, asked, measure, weights):
 
 def audit(grade, seed, flags):
     """Returns the key's rows, which have the scales, the first question and the steps."""
-    name = "".join([f"{grade}-{seed}", *flags])
-    command = [os.environ["PROGRAM"], "--grade", grade, "--seed", str(seed), *flags]
-    printed = subprocess.run(command, check=True, capture_output=True, text=True, timeout=60).stdout
+    name, printed = program.make_riddle(grade, seed, flags)
     given, posed, foot = read_page(ElementTree.parse(f"{name}-riddle.svg").getroot())
     titles, (*rows, end, hidden) = read_key(name)
     rows[1:] = [with_distraction(row, rows[0]) for row in rows[1:]]
@@ -265,11 +257,9 @@ def audit(grade, seed, flags):
     return rows
 
 
+def audit_both_ways(grade, seed, flags):
+    assert audit(grade, seed, flags) == audit(grade, seed, [*flags, "-x"]), "-x changed the riddle"
+
+
 if __name__ == "__main__":
-    seed_count = int(sys.argv[1]) if len(sys.argv) > 1 else 10
-    for grade, seed, flags in itertools.product(STEP_COUNTS, range(seed_count), OPTIONS):
-        try:
-            assert audit(grade, seed, flags) == audit(grade, seed, [*flags, "-x"]), "-x changed the riddle"
-        except Exception:
-            print("failed on", grade, seed, flags, file=sys.stderr)
-            raise
+    program.check_each(audit_both_ways, itertools.product(GRADES, program.seeds_to_try(10), OPTIONS))

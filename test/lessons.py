@@ -5,19 +5,16 @@ A slow model chooses from those by the rules in NOTES.md, and tries every renami
 All that's printed and saved has to match its choice. Give it a number to try that many seeds.
 """
 import functools
-import glob
 import itertools
-import os
 import re
-import subprocess
-import sys
 from collections import namedtuple
-from pathlib import Path
 from xml.etree import ElementTree
 
 import paper
+import program
 import wording
-from audit import OPTIONS, STEP_COUNTS, SVG, read_key, read_page
+from audit import SVG, read_key, read_page
+from program import OPTIONS, STEP_COUNTS, sheet_paths
 from wording import LETTERS
 
 PREMISE = (
@@ -29,15 +26,9 @@ PREMISE = (
 Riddle = namedtuple("Riddle", "name scales asked measure answer spare step_count first_step")
 
 
-def run(*arguments):
-    command = [os.environ["PROGRAM"], *map(str, arguments)]
-    return subprocess.run(command, check=True, capture_output=True, text=True, timeout=60).stdout
-
-
 @functools.cache
 def alone(grade, seed, *flags):
-    name = "".join([f"{grade}-{seed}", *flags])
-    printed = run("--grade", grade, "--seed", seed, *flags, "--out", "alone")
+    name, printed = program.make_riddle(grade, seed, flags, folder="alone")
     _, (opening, *steps, end, _) = read_key(f"alone/{name}")
     [(asked, filling)] = end.scales
     [(measure, answer)] = filling.items()
@@ -65,9 +56,9 @@ def may_follow(earlier, riddle):
     return not is_repeated and not (earlier and earlier[-1].answer == riddle.answer)
 
 
-def choose(counts, seed, flags):
+def choose(mix, seed, flags):
     chosen = []
-    for (grade, (fewer, more)), count in zip(STEP_COUNTS.items(), counts):
+    for (grade, (fewer, more)), count in zip(STEP_COUNTS.items(), mix):
         for step_count in [fewer] * (count - count // 2) + [more] * (count // 2):
             riddles = (alone(grade, tried, *flags) for tried in itertools.count(1000 * seed))
             suited = (riddle for riddle in riddles if riddle.step_count == step_count)
@@ -84,15 +75,10 @@ def answer_lines(name, riddles):
         yield f"   First step: {riddle.first_step}"
 
 
-def sheet_paths(stem):
-    count = len(glob.glob(f"{stem}*.svg"))
-    return [f"{stem}.svg", *(f"{stem}-{number}.svg" for number in range(2, count + 1))]
-
-
 def check_keys(name, riddles):
     for number, riddle in enumerate(riddles, 1):
-        numbered = [Path(path).read_text() for path in sheet_paths(f"{name}-no{number}-key")]
-        plain = [Path(path).read_text() for path in sheet_paths(f"alone/{riddle.name}-key")]
+        numbered = [path.read_text() for path in sheet_paths(f"{name}-no{number}-key")]
+        plain = [path.read_text() for path in sheet_paths(f"alone/{riddle.name}-key")]
         assert all(sheet.count(f">No. {number}: Riddle {riddle.name} (") == 1 for sheet in numbered)
         assert [sheet.replace(f"No. {number}: ", "") for sheet in numbered] == plain
 
@@ -156,10 +142,9 @@ def check_pupils(name, seed, riddles):
         assert (foot.words, foot.scales) == ("Answer", [])
 
 
-def audit(counts, seed, flags):
-    name = "".join(["worksheet-{}-e{}-m{}-h{}".format(seed, *counts), *flags])
-    printed = run("--worksheet", ",".join(map(str, counts)), "--seed", seed, *flags)
-    riddles = choose(counts, seed, flags)
+def audit(mix, seed, flags):
+    name, printed = program.make_worksheet(mix, seed, flags)
+    riddles = choose(mix, seed, flags)
     lines = list(answer_lines(name, riddles))
     assert printed.splitlines() == [*lines, f"Saved {name}-pupils*.svg, with its answers and keys."]
     check_keys(name, riddles)
@@ -167,11 +152,6 @@ def audit(counts, seed, flags):
     check_pupils(name, seed, riddles)
 
 
-seeds = range(int(sys.argv[1]) if len(sys.argv) > 1 else 2)
+usual = itertools.product([(12, 0, 0), (1, 3, 2)], program.seeds_to_try(2), OPTIONS)
 largest = ((0, 0, 12), 999_999, ["-f", "-d"])
-for case in [*itertools.product([(12, 0, 0), (1, 3, 2)], seeds, OPTIONS), largest]:
-    try:
-        audit(*case)
-    except Exception:
-        print("failed on", *case, file=sys.stderr)
-        raise
+program.check_each(audit, [*usual, largest])

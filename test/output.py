@@ -4,12 +4,13 @@ import itertools
 import os
 import subprocess
 
+import program
+
 COMMANDS = ["--help", "-h", "-s 1 --help", "", "-g hard -s 18 -d", "-f -o class", "-w 2,1,0"]
 
 
 def run(command, output):
-    arguments = [os.environ["PROGRAM"], *command.split()]
-    return subprocess.run(arguments, stderr=subprocess.PIPE, text=True, timeout=60, **output)
+    return program.run(command.split(), stderr=subprocess.PIPE, text=True, **output)
 
 
 reader, unread_pipe = os.pipe()

@@ -5,9 +5,6 @@ It has to show the sheet's own words and no others. lessons.py checks that those
 Give it a number to try that many seeds with each choice of options.
 """
 import itertools
-import os
-import subprocess
-import sys
 import unicodedata
 from pathlib import Path
 from xml.etree import ElementTree
@@ -15,13 +12,15 @@ from xml.etree import ElementTree
 import chromium
 import paper
 import pdf
-from audit import OPTIONS, SVG
+import program
+from audit import SVG
+from program import OPTIONS
 
 PIXEL = 25.4 / 96  # Chromium rounds the paper and its margins to these.
 EXTREMES = [
-    ("3,2,1", 7, ["-d"]),  # a tall sheet, which the paper's height limits, and a short one
-    ("3,2,1", 46, ["-f", "-d"]),  # a sheet that's almost as tall as one can be
-    ("1,0,0", 999_999, []),  # a sheet that's alone, and leaves half of the paper empty
+    ((3, 2, 1), 7, ["-d"]),  # a tall sheet, which the paper's height limits, and a short one
+    ((3, 2, 1), 46, ["-f", "-d"]),  # a sheet that's almost as tall as one can be
+    ((1, 0, 0), 999_999, []),  # a sheet that's alone, and leaves half of the paper empty
 ]
 
 
@@ -53,16 +52,9 @@ def check(path):
 
 
 chromium.skip_if_missing()
-seeds = range(int(sys.argv[1]) if len(sys.argv) > 1 else 1)
-for counts, seed, flags in [*EXTREMES, *itertools.product(["1,1,1"], seeds, OPTIONS)]:
-    command = [os.environ["PROGRAM"], "--worksheet", counts, "--seed", str(seed), *flags]
-    subprocess.run(command, check=True, stdout=subprocess.DEVNULL, timeout=60)
+for case in [*EXTREMES, *itertools.product([(1, 1, 1)], program.seeds_to_try(1), OPTIONS)]:
+    program.make_worksheet(*case)
 
 paths = sorted(Path().glob("*-pupils*.svg"))
 assert Path("worksheet-7-e3-m2-h1-d-pupils.svg") in paths
-for path in paths:
-    try:
-        check(path)
-    except Exception:
-        print("failed on", path, file=sys.stderr)
-        raise
+program.check_each(check, [(path,) for path in paths])

@@ -5,9 +5,9 @@ A seed on a printed page has to go on giving its riddle, so mend the program and
 """
 import hashlib
 import itertools
-import os
-import subprocess
 from pathlib import Path
+
+import program
 
 DIGESTS = {"easy": "0bb39257614b4e61", "medium": "2f56e167eaeec92a", "hard": "3eb6e384f8af7828"}
 SEEDS = [*range(20), 999_999, -2**63, 2**63 - 1]
@@ -15,11 +15,10 @@ SEEDS = [*range(20), 999_999, -2**63, 2**63 - 1]
 found = {}
 for grade in DIGESTS:
     digest = hashlib.sha256()
-    for seed, flags in itertools.product(SEEDS, ([], ["-f"], ["-d"], ["-f", "-d"])):
-        command = [os.environ["PROGRAM"], "--grade", grade, "--seed", str(seed), *flags]
-        printed = subprocess.run(command, check=True, capture_output=True, timeout=60).stdout
-        digest.update(printed[:printed.index(b"Hidden weights")])
-        digest.update(Path(f"{grade}-{seed}{''.join(flags)}-riddle.svg").read_bytes())
+    for seed, flags in itertools.product(SEEDS, program.OPTIONS):
+        name, printed = program.make_riddle(grade, seed, flags)
+        digest.update(printed[:printed.index("Hidden weights")].encode())
+        digest.update(Path(f"{name}-riddle.svg").read_bytes())
     found[grade] = digest.hexdigest()[:16]
 
 assert found == DIGESTS, found

@@ -5,14 +5,13 @@ Give it a number to try that many seeds of each kind of riddle.
 """
 import html
 import itertools
-import os
 import re
-import subprocess
-import sys
 from base64 import b64encode
 from pathlib import Path
 
 import chromium
+import program
+from program import GRADES, OPTIONS
 from wording import FRUIT
 
 EXTREMES = [
@@ -27,8 +26,8 @@ EXTREMES = [
     ("medium", 5, ["-f", "-x"]),  # a last line that takes the answer to another sheet
 ]
 WORKSHEETS = [
-    ["-w", "3,2,1", "-s", "7"],
-    ["-w", "0,12,0", "-s", "999900", "-f", "-d"],  # the longest question, whose answer is wrapped
+    ((3, 2, 1), 7, []),
+    ((0, 12, 0), 999_900, ["-f", "-d"]),  # the longest question, whose answer is wrapped
 ]
 
 
@@ -44,16 +43,12 @@ def alone(thing, page):
 
 
 chromium.skip_if_missing()
-seeds = range(int(sys.argv[1]) if len(sys.argv) > 1 else 1)
-options = ([], ["-f"], ["-d"], ["-f", "-d"])
-grades = ("easy", "medium", "hard")
-for grade, seed, flags in [*itertools.product(grades, seeds, options), *EXTREMES]:
-    command = [os.environ["PROGRAM"], "--grade", grade, "--seed", str(seed), *flags]
-    subprocess.run(command, check=True, stdout=subprocess.DEVNULL, timeout=60)
+for case in [*itertools.product(GRADES, program.seeds_to_try(1), OPTIONS), *EXTREMES]:
+    program.make_riddle(*case)
 
 # A worksheet's keys differ from those only by their numbers, so one with two digits will do.
-for arguments in WORKSHEETS:
-    subprocess.run([os.environ["PROGRAM"], *arguments], check=True, stdout=subprocess.DEVNULL, timeout=60)
+for case in WORKSHEETS:
+    program.make_worksheet(*case)
 for key in Path().glob("worksheet-*-key*.svg"):
     if "-no10-" not in key.name:
         key.unlink()
