@@ -7,73 +7,15 @@ Give it a number to try that many seeds of each kind of riddle. Each is made wit
 """
 import itertools
 import re
-from collections import Counter, namedtuple
+from collections import Counter
 from fractions import Fraction
-from xml.etree import ElementTree
 
 import paper
 import program
 import wording
 from program import GRADES, OPTIONS, STEP_COUNTS
+from reading import Section, load, load_sheets, read_key, read_page
 from wording import FRUIT, LETTERS, times
-
-SVG = "{http://www.w3.org/2000/svg}"
-NOTES = {"changed": "changed", "source": "used for the swap", "spare": "not needed"}
-
-# The words above some cards, and each card's scale, label and look. A scale is a pair of pans.
-Section = namedtuple("Section", "words scales labels looks")
-
-
-def read_pan(group):
-    pan = Counter(use.get("href")[1:] for use in group.iter(SVG + "use"))
-    numbers = [int(text.text) for text in group.iter(SVG + "text") if text.get("class") == "number"]
-    assert len(numbers) == pan["unit"]
-    pan["unit"] = sum(numbers)
-    return +pan
-
-
-def read_scale(group):
-    left, right = map(read_pan, group.iterfind(f"{SVG}g[@class='pan']"))
-    beam = group.find(SVG + "line")
-    assert (beam.get("y1") == beam.get("y2")) == bool(right), "only an empty pan tilts a scale"
-    return left, right
-
-
-def read_page(elements):
-    """Returns the page's sections, from the top."""
-    sections = []
-    for element in elements:
-        if element.tag == SVG + "text":
-            if not sections or sections[-1].scales:
-                sections.append(Section([], [], [], []))
-            sections[-1].words.append(element.text)
-        elif element.tag == SVG + "g":
-            for card in element.iter(SVG + "g"):
-                if card.find(SVG + "rect") is not None:
-                    read_card(card, sections[-1])
-    return [section._replace(words=" ".join(section.words)) for section in sections]
-
-
-def read_key(name):
-    """Returns the title and the sections of each of the key's sheets."""
-    sheets = [ElementTree.parse(path).getroot() for path in program.sheet_paths(f"{name}-key")]
-    paper.check(sheets)
-    titles, sections = [], []
-    for sheet in sheets:
-        title = sheet.findall(SVG + "text")[:2]
-        titles.append(" ".join(text.text for text in title))
-        sections += read_page(element for element in sheet if element not in title)
-    return titles, sections
-
-
-def read_card(card, section):
-    [scale] = card.iterfind(f".//{SVG}g[@class='scale']")
-    label, note = (text.text for text in card.iterfind(SVG + "text"))
-    look = card.find(SVG + "rect").get("class").removeprefix("card ")
-    assert note == NOTES.get(look)
-    section.scales.append(read_scale(scale))
-    section.labels.append(label)
-    section.looks.append(look)
 
 
 def rank(scales):
@@ -198,8 +140,10 @@ def extra_for(needed, asked, measure, weights):
 def audit(grade, seed, flags):
     """Returns the key's rows, which have the scales, the first question and the steps."""
     name, printed = program.make_riddle(grade, seed, flags)
-    given, posed, foot = read_page(ElementTree.parse(f"{name}-riddle.svg").getroot())
-    titles, (*rows, end, hidden) = read_key(name)
+    given, posed, foot = read_page(load(f"{name}-riddle.svg"))
+    sheets = load_sheets(f"{name}-key")
+    paper.check_key(sheets)
+    titles, (*rows, end, hidden) = read_key(sheets)
     rows[1:] = [with_distraction(row, rows[0]) for row in rows[1:]]
     scales, [(asked, empty)], [solved] = given.scales, posed.scales, end.scales
     [measure] = solved[1]
@@ -261,5 +205,4 @@ def audit_both_ways(grade, seed, flags):
     assert audit(grade, seed, flags) == audit(grade, seed, [*flags, "-x"]), "-x changed the riddle"
 
 
-if __name__ == "__main__":
-    program.check_each(audit_both_ways, itertools.product(GRADES, program.seeds_to_try(10), OPTIONS))
+program.check_each(audit_both_ways, itertools.product(GRADES, program.seeds_to_try(10), OPTIONS))

@@ -1,4 +1,4 @@
-"""Runs Chromium with no window, for view.py and printout.py."""
+"""Runs Chromium with no window."""
 import os
 import shutil
 import subprocess

@@ -8,13 +8,12 @@ import functools
 import itertools
 import re
 from collections import namedtuple
-from xml.etree import ElementTree
 
 import paper
 import program
 import wording
-from audit import SVG, read_key, read_page
 from program import OPTIONS, STEP_COUNTS, sheet_paths
+from reading import SVG, load, load_sheets, read_key, read_page
 from wording import LETTERS
 
 PREMISE = (
@@ -29,7 +28,9 @@ Riddle = namedtuple("Riddle", "name scales asked measure answer spare step_count
 @functools.cache
 def alone(grade, seed, *flags):
     name, printed = program.make_riddle(grade, seed, flags, folder="alone")
-    _, (opening, *steps, end, _) = read_key(f"alone/{name}")
+    sheets = load_sheets(f"alone/{name}-key")
+    paper.check_key(sheets)
+    _, (opening, *steps, end, _) = read_key(sheets)
     [(asked, filling)] = end.scales
     [(measure, answer)] = filling.items()
     spare = [label for label, look in zip(opening.labels, opening.looks) if look == "spare"]
@@ -84,10 +85,11 @@ def check_keys(name, riddles):
 
 
 def check_answers(name, lines):
-    sheet = ElementTree.parse(f"{name}-answers.svg").getroot()
+    sheet = load(f"{name}-answers.svg")
     [shown] = read_page(sheet)
     assert shown.words.split() == " ".join(lines).split()
-    assert paper.is_legible(*paper.size(sheet), 40, paper.smallest_letters(sheet))
+    letters = paper.smallest_letters(sheet)
+    assert paper.is_legible(paper.TEACHER, *paper.size(sheet), paper.CLOSEST_PIECES, letters)
 
 
 def divided(sheet):
@@ -108,7 +110,7 @@ def check_paper(sheets):
     for sheet in sheets:
         assert not paper.is_scaled(sheet)
         measures = paper.closest_pieces(sheet), paper.smallest_letters(sheet)
-        assert paper.is_legible(*paper.size(sheet), *measures, 6.5, 8), "a sheet prints too small"
+        assert paper.is_legible(paper.PUPIL, *paper.size(sheet), *measures), "a sheet prints too small"
 
     # Going by the next sheet, a riddle takes the room from its own line to the one after it.
     for sheet, following in zip(sheets, sheets[1:]):
@@ -116,18 +118,19 @@ def check_paper(sheets):
         last_line = max(int(text.get("y")) for text in divided(following)[0] if text.get("y"))
         room = lines[1] - lines[0] if lines[1:] else paper.size(following)[1] - paper.MARGIN - last_line
         width, height = paper.size(sheet)
-        assert not paper.is_legible(width, height + room, 40, 19, 6.5, 8), "the next would have fitted"
+        measures = paper.CLOSEST_PIECES, paper.WEIGHT_LETTERS
+        assert not paper.is_legible(paper.PUPIL, width, height + room, *measures), "the next would have fitted"
 
 
 def check_pupils(name, seed, riddles):
     """The sheets have these words and no others, so they give nothing away."""
-    sheets = [ElementTree.parse(path).getroot() for path in sheet_paths(f"{name}-pupils")]
+    sheets = load_sheets(f"{name}-pupils")
     check_paper(sheets)
     shown = []
     for number, sheet in enumerate(sheets, 1):
         heading, *parts = divided(sheet)
-        place = f"Worksheet {seed}, sheet {number} of {len(sheets)}"
-        assert [section.words for section in read_page(heading)] == [f"{place} Name {PREMISE}"]
+        which_sheet = f"Worksheet {seed}, sheet {number} of {len(sheets)}"
+        assert [section.words for section in read_page(heading)] == [f"{which_sheet} Name {PREMISE}"]
         assert sheet.find(SVG + "title").text == "Fruit on the Scales"
         assert all(blank_count(part) == 1 for part in [heading, *parts])
         shown += parts

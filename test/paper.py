@@ -1,11 +1,24 @@
-"""Measures sheets as they'd print on A4, from their SVG. audit.py and lessons.py use this."""
+"""Measures sheets as they'd print on A4, from their SVG."""
 import itertools
 import math
 import re
+from collections import namedtuple
 
-SVG = "{http://www.w3.org/2000/svg}"
+from reading import SVG
+
+# In millimeters, a point, and what upright A4 has inside 10 mm margins.
 POINT = 25.4 / 72
+PRINTED_WIDTH, PRINTED_HEIGHT = 190, 277
+
+# In the pictures' own units.
 TITLE_ROOM, MARGIN = 90, 40
+CLOSEST_PIECES = 40  # No two on a pan are ever drawn closer.
+WEIGHT_LETTERS = 19  # A weight's number is the smallest lettering on a sheet.
+
+# How far apart a pan's pieces have to print, and how large the lettering, for whoever reads a sheet.
+Reader = namedtuple("Reader", "millimeters_apart points")
+TEACHER = Reader(millimeters_apart=4.5, points=6)
+PUPIL = Reader(millimeters_apart=6.5, points=8)
 
 
 def size(sheet):
@@ -25,9 +38,13 @@ def smallest_letters(sheet):
     return min(int(sizes[name]) for name in classes | {"text"} if name in sizes)
 
 
-def is_legible(width, height, spacing, letters, apart=4.5, points=6):
-    millimeters = min(190 / width, 277 / height)
-    return spacing * millimeters >= apart and letters * millimeters >= points * POINT
+def millimeters_per_unit(width, height):
+    return min(PRINTED_WIDTH / width, PRINTED_HEIGHT / height)
+
+
+def is_legible(reader, width, height, spacing, letters):
+    unit = millimeters_per_unit(width, height)
+    return spacing * unit >= reader.millimeters_apart and letters * unit >= reader.points * POINT
 
 
 def is_scaled(sheet):
@@ -54,16 +71,16 @@ def bottom(element):
     return int(top) + int(element.find(SVG + "rect").get("height"))
 
 
-def check(sheets):
+def check_key(sheets):
     spacing, letters = min(map(closest_pieces, sheets)), min(map(smallest_letters, sheets))
     for sheet in sheets:
         assert not is_scaled(sheet), "a card is scaled"
-        assert is_legible(*size(sheet), spacing, letters), "a sheet prints too small"
+        assert is_legible(TEACHER, *size(sheet), spacing, letters), "a sheet prints too small"
         assert all(any(one.tag == SVG + "g" for one in part) for part in parts(sheet)), "no picture"
         assert bottom(parts(sheet)[-1][-1]) + MARGIN == size(sheet)[1]
 
-    # Some keys have no pieces as close as 40, but their sheets are sized as though they had.
+    # A sheet is sized for CLOSEST_PIECES, even if its own are further apart.
     for sheet, following in zip(sheets, sheets[1:]):
         width, height = size(sheet)
         longer = height + bottom(parts(following)[0][-1]) - TITLE_ROOM
-        assert not is_legible(width, longer, 40, letters), "the next part would have fitted"
+        assert not is_legible(TEACHER, width, longer, CLOSEST_PIECES, letters), "the next part would have fitted"

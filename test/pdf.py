@@ -1,4 +1,4 @@
-"""Reads a PDF file that Chromium printed. printout.py uses this. Lengths are in millimeters."""
+"""Reads a PDF file that Chromium printed. Lengths are in millimeters."""
 import math
 import re
 import zlib

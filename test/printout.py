@@ -7,14 +7,13 @@ Give it a number to try that many seeds with each choice of options.
 import itertools
 import unicodedata
 from pathlib import Path
-from xml.etree import ElementTree
 
 import chromium
 import paper
 import pdf
 import program
-from audit import SVG
 from program import OPTIONS
+from reading import SVG, load
 
 PIXEL = 25.4 / 96  # Chromium rounds the paper and its margins to these.
 EXTREMES = [
@@ -39,12 +38,13 @@ def check_size(page, sheet):
     width, height = paper.size(sheet)
     left, bottom, right, top = page.ground
     scale = min((right - left) / width, (top - bottom) / height)
-    assert scale >= min(190 / width, 277 / height), "it's shrunk more than it needs to be"
-    assert paper.closest_pieces(sheet) * scale >= 6.5 and page.smallest >= 8 * paper.POINT
+    assert scale >= paper.millimeters_per_unit(width, height), "it's shrunk more than it needs to be"
+    assert paper.closest_pieces(sheet) * scale >= paper.PUPIL.millimeters_apart
+    assert page.smallest >= paper.PUPIL.points * paper.POINT
 
 
 def check(path):
-    sheet, printed = ElementTree.parse(path).getroot(), path.with_suffix(".pdf")
+    sheet, printed = load(path), path.with_suffix(".pdf")
     chromium.run(f"--print-to-pdf={printed}", path)
     [page] = pdf.pages(printed)
     check_words(page, sheet)

@@ -1,4 +1,4 @@
-"""Says what a page should say, from the scales that it shows. audit.py uses this."""
+"""Says what a page should say, from the scales that it shows."""
 import itertools
 from collections import Counter
 
