@@ -8,96 +8,14 @@ Give it a number to try that many seeds of each kind of riddle. Each is made wit
 import itertools
 import re
 from collections import Counter
-from fractions import Fraction
 
 import paper
 import program
 import wording
 from program import GRADES, OPTIONS, STEP_COUNTS
 from reading import Section, load, load_sheets, read_key, read_page
-from wording import FRUIT, LETTERS, times
-
-
-def rank(scales):
-    things = sorted({thing for left, right in scales for thing in left + right})
-    rows = [[Fraction(left[thing] - right[thing]) for thing in things] for left, right in scales]
-    found = 0
-    for column in range(len(things)):
-        pivot = next((row for row in rows if row[column]), None)
-        if pivot:
-            rows.remove(pivot)
-            rows = [[x - y * row[column] / pivot[column] for x, y in zip(row, pivot)] for row in rows]
-            found += 1
-    return found
-
-
-def implies(scales, conclusion):
-    return rank(scales + [conclusion]) == rank(scales)
-
-
-def shows_answer(row, measure):
-    *scales, (asked, _) = row
-    opposite = [other for scale in scales for pan, other in (scale, scale[::-1]) if pan == asked]
-    return any(set(pan) == {measure} for pan in [asked, *opposite])
-
-
-def has_room(pan):
-    return sum(pan.values()) - pan["unit"] + bool(pan["unit"]) <= 12 and pan["unit"] <= 99
-
-
-def changes_to(index, row, measure):
-    """Yields what one step that keeps the habits in NOTES.md can make of the scale `row[index]`."""
-    left, right = scale = row[index]
-    if left & right:
-        yield left - right, right - left
-        return
-
-    for groups in range(2, 13):
-        if right and all(count % groups == 0 for pan in scale for count in pan.values()):
-            yield tuple(Counter({thing: pan[thing] // groups for thing in pan}) for pan in scale)
-
-    sources = [source for source in row[:index] + row[index + 1:-1] if not source[0] & source[1]]
-    for given, gained in sources + [source[::-1] for source in sources]:
-        for side, pan in enumerate(scale):
-            copies = 1
-            while measure not in given and not times(given, copies) - pan:
-                swapped = pan - times(given, copies) + times(gained, copies)
-                if has_room(swapped):
-                    yield (swapped, right) if side == 0 else (left, swapped)
-                copies += 1
-
-
-def rows_after(row, measure):
-    for index in range(len(row)):
-        for scale in changes_to(index, row, measure):
-            yield row[:index] + [scale] + row[index + 1:]
-
-
-def frozen(row):
-    return tuple(frozenset(pan.items()) for scale in row for pan in scale)
-
-
-def has_key_within(step_count, start, measure):
-    rows = [start]
-    for _ in range(step_count):
-        reached = (after for row in rows for after in rows_after(row, measure))
-        rows = {frozen(row): row for row in reached}.values()
-        if any(shows_answer(row, measure) for row in rows):
-            return True
-    return shows_answer(start, measure)
-
-
-def check_key(rows, solved, weights):
-    assert min(weights.values()) >= 1
-    for scale in sum(rows, [solved]):
-        left, right = (sum(weights[thing] * count for thing, count in pan.items()) for pan in scale)
-        assert left == right or not scale[1], "a level scale has unequal totals"
-
-    [measure] = solved[1]
-    for before, after in zip(rows, rows[1:]):
-        assert after in rows_after(before, measure), "not a step that keeps the habits"
-    assert shows_answer(rows[-1], measure), "the key stops short"
-    assert not has_key_within(len(rows) - 2, rows[0], measure), "there's a shorter key"
+from reasoning import extra_for, has_key_within, implies, rows_after, shows_answer
+from wording import FRUIT, LETTERS
 
 
 def with_distraction(row, opening):
@@ -109,8 +27,88 @@ def with_distraction(row, opening):
     return Section(row.words, *cards)
 
 
-def check_captions(rows, end, spare):
+class Riddle:
+    """What one run prints and draws, and what follows from the scales that it draws."""
+
+    def __init__(self, grade, seed, flags):
+        self.grade, self.flags = grade, flags
+        self.name, self.printed = program.make_riddle(grade, seed, flags)
+
+        # The sections of the pupil's page, and of the key, whose rows are its opening and its steps.
+        self.given, self.posed, self.foot = read_page(load(f"{self.name}-riddle.svg"))
+        self.sheets = load_sheets(f"{self.name}-key")
+        self.titles, (opening, *steps, self.end, self.hidden) = read_key(self.sheets)
+        self.rows = [opening, *(with_distraction(row, opening) for row in steps)]
+
+        self.scales = self.given.scales
+        [(self.asked, _)] = self.posed.scales
+        [self.solved] = self.end.scales
+        [self.measure] = self.solved[1]
+        self.shown = sum(sum(self.scales, self.solved), Counter())
+        listing = self.hidden.words.split(".")[0]
+        self.weights = {fruit: int(weight) for fruit, weight in re.findall(r"(\w+) (\d+)", listing)}
+
+        lettered = dict(zip(LETTERS, self.scales))
+        without = lambda letters: [lettered[one] for one in lettered if one not in letters]
+        self.spare = [letter for letter in lettered if implies(without([letter]), self.solved)]
+        self.extra, self.extra_questions, self.extra_answers = None, [], []
+        if "-x" in flags:
+            self.extra = extra_for(without(self.spare), self.asked, self.measure, self.weights)
+            self.extra_questions, *self.extra_answers = wording.extra_lines(self.extra)
+
+        self.question = wording.question(self.asked, self.measure)
+        self.grading = f"({grade}, {len(steps)} steps)"
+
+
+def check_scales(riddle):
+    assert 2 <= len(riddle.scales) <= len(LETTERS)
+    assert not riddle.posed.scales[0][1] and riddle.solved[0] == riddle.asked
+    assert ("unit" in riddle.shown) == (riddle.measure == "unit") == ("-f" not in riddle.flags)
+    assert implies(riddle.scales, riddle.solved), "the scales don't determine the answer"
+    assert len(riddle.spare) == riddle.flags.count("-d")
+    for kind in riddle.extra[0] - riddle.asked if riddle.extra else []:
+        assert all(pan[kind] < 4 for scale in riddle.scales for pan in scale), "it can be read off a scale"
+
+
+def check_totals(riddle):
+    weights = {"unit": 1, **riddle.weights}
+    assert min(weights.values()) >= 1
+    for scale in sum((row.scales for row in riddle.rows), [riddle.solved]):
+        left, right = (sum(weights[thing] * count for thing, count in pan.items()) for pan in scale)
+        assert left == right or not scale[1], "a level scale has unequal totals"
+
+
+def check_steps(riddle):
+    rows, measure = [row.scales for row in riddle.rows], riddle.measure
+    assert rows[0] == riddle.scales + riddle.posed.scales
+    assert len(rows) - 1 in STEP_COUNTS[riddle.grade]
+    for before, after in zip(rows, rows[1:]):
+        assert after in rows_after(before, measure), "not a step that keeps the habits"
+    assert shows_answer(rows[-1], measure), "the key stops short"
+    assert not has_key_within(len(rows) - 2, rows[0], measure), "there's a shorter key"
+
+
+def check_page(riddle):
+    """The pupil's page has these words and no others, so it gives nothing away."""
+    given, posed = riddle.given, riddle.posed
+    premise = "These scales balance. Fruits of the same kind weigh the same."
+    assert given.words == f"Fruit on the Scales Name {premise}"
+    assert given.labels == list(LETTERS[:len(riddle.scales)]) and set(given.looks) == {"plain"}
+    assert (posed.words, posed.labels) == (riddle.question, [None])
+    extra = [f"{line} Answer" for line in riddle.extra_questions]
+    assert riddle.foot.words == " ".join(["Answer", *extra, riddle.name])
+
+
+def check_titles(riddle):
+    heading, count = f"Fruit on the Scales: the key Riddle {riddle.name} {riddle.grading}", len(riddle.sheets)
+    numbered = [f"{heading}, sheet {number} of {count}" for number in range(1, count + 1)]
+    assert riddle.titles == (numbered if count > 1 else [heading])
+
+
+def check_captions(riddle):
     """Checks each row's labels, marks and caption against the scales above and below it."""
+    rows, end, spare = riddle.rows, riddle.end, riddle.spare
+    assert rows[0].words == f"{riddle.question} {wording.opening(spare)}"
     letters = list(LETTERS[:len(rows[0].scales) - 1])
     unmarked = ["spare" if letter in spare else "plain" for letter in letters] + ["question"]
     assert rows[0].looks == unmarked
@@ -126,83 +124,46 @@ def check_captions(rows, end, spare):
     assert end.words in wording.conclusions(rows[-1].scales, *end.scales), end.words
 
 
-def extra_for(needed, asked, measure, weights):
-    """Returns the extra question as a level scale, or None if no kind gives one that has one answer."""
-    kinds = {kind for left, right in needed for kind in left + right} - {*asked, measure, "unit"}
-    for kind in sorted(kinds, key=weights.get, reverse=True):
-        pan = asked + Counter({kind: 4})
-        extra = pan, Counter({measure: sum(weights[fruit] * pan[fruit] for fruit in pan)})
-        if implies(needed, extra):
-            return extra
-    return None
-
-
-def audit(grade, seed, flags):
-    """Returns the key's rows, which have the scales, the first question and the steps."""
-    name, printed = program.make_riddle(grade, seed, flags)
-    given, posed, foot = read_page(load(f"{name}-riddle.svg"))
-    sheets = load_sheets(f"{name}-key")
-    paper.check_key(sheets)
-    titles, (*rows, end, hidden) = read_key(sheets)
-    rows[1:] = [with_distraction(row, rows[0]) for row in rows[1:]]
-    scales, [(asked, empty)], [solved] = given.scales, posed.scales, end.scales
-    [measure] = solved[1]
-    assert len(scales) >= 2 and not empty and solved[0] == asked
-    assert rows[0].scales == scales + posed.scales and len(rows) - 1 in STEP_COUNTS[grade]
-
-    listing = hidden.words.split(".")[0]
-    weights = {fruit: int(weight) for fruit, weight in re.findall(r"(\w+) (\d+)", listing)}
-    check_key([row.scales for row in rows], solved, {"unit": 1, **weights})
-
-    shown = sum(sum(scales, solved), Counter())
-    assert ("unit" in shown) == (measure == "unit") == ("-f" not in flags)
-    assert implies(scales, solved), "the scales don't determine the answer"
-    spare = [LETTERS[i] for i in range(len(scales)) if implies(scales[:i] + scales[i + 1:], solved)]
-    assert len(spare) == flags.count("-d")
-
-    extra_questions, extra_answers = [], []
-    if "-x" in flags:
-        needed = [scale for letter, scale in zip(LETTERS, scales) if letter not in spare]
-        extra = extra_for(needed, asked, measure, weights)
-        for kind in extra[0] - asked if extra else []:
-            assert all(pan[kind] < 4 for scale in scales for pan in scale), "it can be read off a scale"
-        extra_questions, *extra_answers = wording.extra_lines(extra)
-
-    # The pupil's page has these words and no others, so it gives nothing away.
-    question = wording.question(asked, measure)
-    premise = "These scales balance. Fruits of the same kind weigh the same."
-    assert given.words == f"Fruit on the Scales Name {premise}"
-    assert given.labels == list(LETTERS[:len(scales)]) and set(given.looks) == {"plain"}
-    assert (posed.words, posed.labels) == (question, [None])
-    assert foot.words == " ".join(["Answer", *(f"{line} Answer" for line in extra_questions), name])
-
-    grading = f"({grade}, {len(rows) - 1} steps)"
-    opening = "Every scale is needed."
-    if spare:
-        opening = f"Scale {spare[0]} is a distraction. It balances, but it isn't needed."
-    heading = f"Fruit on the Scales: the key Riddle {name} {grading}"
-    places = [f", sheet {number} of {len(titles)}" for number in range(1, len(titles) + 1)]
-    assert titles == ([heading + place for place in places] if len(titles) > 1 else [heading])
-    assert rows[0].words == f"{question} {opening}"
-    check_captions(rows, end, spare)
-
-    listed = {fruit: weights[fruit] for fruit in FRUIT if fruit in shown}
+def check_hidden_weights(riddle):
+    measure = riddle.measure
+    listed = {fruit: riddle.weights[fruit] for fruit in FRUIT if fruit in riddle.shown}
     assert measure == "unit" or listed[measure] == 1
     as_listed = {fruit: (Counter([fruit]), Counter({measure: listed[fruit]})) for fruit in listed}
-    open_fruit = [fruit for fruit in listed if not implies(scales, as_listed[fruit])]
-    assert hidden.words == " ".join([wording.hidden_weights(listed, measure, open_fruit), *extra_answers])
+    open_fruit = [fruit for fruit in listed if not implies(riddle.scales, as_listed[fruit])]
+    lines = [wording.hidden_weights(listed, measure, open_fruit), *riddle.extra_answers]
+    assert riddle.hidden.words == " ".join(lines)
 
-    stated = [f"Scale {LETTERS[i]}: {wording.balance(*scale)}." for i, scale in enumerate(scales)]
-    key = [f"Key {grading}", opening, *(section.words for section in [*rows[1:], end, hidden])]
-    key_files = f"the key's sheets, {name}-key*.svg" if len(titles) > 1 else f"{name}-key.svg"
+
+def check_printed(riddle):
+    name = riddle.name
+    stated = [f"Scale {LETTERS[i]}: {wording.balance(*scale)}." for i, scale in enumerate(riddle.scales)]
+    captions = [section.words for section in [*riddle.rows[1:], riddle.end, riddle.hidden]]
+    key = [f"Key {riddle.grading}", wording.opening(riddle.spare), *captions]
+    key_files = f"the key's sheets, {name}-key*.svg" if len(riddle.sheets) > 1 else f"{name}-key.svg"
     saved = f"Saved {name}-riddle.svg and {key_files}."
-    lines = [f"Riddle {name}", *stated, question, *extra_questions, *key, saved]
-    assert printed.split() == " ".join(lines).split()
-    return rows
+    lines = [f"Riddle {name}", *stated, riddle.question, *riddle.extra_questions, *key, saved]
+    assert riddle.printed.split() == " ".join(lines).split()
+
+
+def audit(riddle):
+    check_scales(riddle)
+    check_totals(riddle)
+    check_steps(riddle)
+    check_page(riddle)
+    paper.check_key(riddle.sheets)
+    check_titles(riddle)
+    check_captions(riddle)
+    check_hidden_weights(riddle)
+    check_printed(riddle)
 
 
 def audit_both_ways(grade, seed, flags):
-    assert audit(grade, seed, flags) == audit(grade, seed, [*flags, "-x"]), "-x changed the riddle"
+    plain, with_extra = Riddle(grade, seed, flags), Riddle(grade, seed, [*flags, "-x"])
+    audit(plain)
+    audit(with_extra)
+
+    # The key's rows have the scales, the first question and the steps.
+    assert plain.rows == with_extra.rows, "-x changed the riddle"
 
 
 program.check_each(audit_both_ways, itertools.product(GRADES, program.seeds_to_try(10), OPTIONS))

@@ -26,8 +26,15 @@ def balance(left, right):
 
 
 def question(asked, measure):
-    opening = "What weight balances" if measure == "unit" else f"How many {plural(measure)} balance"
-    return f"{opening} {contents(asked)}?"
+    start = "What weight balances" if measure == "unit" else f"How many {plural(measure)} balance"
+    return f"{start} {contents(asked)}?"
+
+
+def opening(spare):
+    """`spare` lists the distraction's letter, if there is one."""
+    if not spare:
+        return "Every scale is needed."
+    return f"Scale {spare[0]} is a distraction. It balances, but it isn't needed."
 
 
 def steps_between(before, after):
@@ -73,10 +80,10 @@ def conclusions(row, solved):
 
 
 def hidden_weights(weights, measure, open_fruit):
-    opening = "Hidden weights" if measure == "unit" else f"Hidden weights, in {plural(measure)}"
+    start = "Hidden weights" if measure == "unit" else f"Hidden weights, in {plural(measure)}"
     listed = ", ".join(f"{fruit} {weight}" for fruit, weight in weights.items())
     others = f" Other weights would also fit for: {', '.join(open_fruit)}. The answer stays the same."
-    return f"{opening}: {listed}.{others if open_fruit else ''}"
+    return f"{start}: {listed}.{others if open_fruit else ''}"
 
 
 def extra_lines(extra):
