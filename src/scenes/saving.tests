@@ -154,6 +154,7 @@ test "two runs can save to one folder at once" (is_same_riddle: Bool) with scena
 }
 
 test "two runs can save the same sheets at once" with scenarios {
+  set_time_limit(120s)
   with_tool(() => check_concurrent("-g hard -s 2563", "-g hard -s 2563"))
 }
 
