@@ -83,7 +83,8 @@ name, or leads out of a folder that has one. Rename it, or give `--out` the fold
 A link in a picture's own place is always refused, so that it can't have another file overwritten.
 
 ## How sure it is
-The reasoning behind a riddle is proved. Putting it into words and pictures is only tested.
+A riddle's reasoning is either proved or checked on every run. Putting it into words and pictures is
+only tested.
 
 **These rules are proved:**
 - The scales determine the key's answer, and any extra answer, even without the distraction.
@@ -92,10 +93,13 @@ The reasoning behind a riddle is proved. Putting it into words and pictures is o
 - Of a riddle's kinds of fruit, the key's open ones are exactly those whose weight the scales don't
   fix, and the extra question's is chosen as NOTES.md says. Listing those kinds is only tested.
 - A worksheet has the grades that were asked for, and its steps never fall. No riddle is another in
-  disguise or repeats a question with its answer, and neighbours have different answers.
-- A pan's pieces each get their own spot over the dish, and no sheet is too tall to read on A4. That
-  the pictures have the positions and sizes that these proofs assume is only tested.
-- The program exits with 1 if it can't print or save, and prints no answers after a failed save.
+  disguise or repeats a question with its answer, and neighbours have different answers. Taking out
+  the distraction, before riddles are compared, is only tested.
+- A pan's pieces each get their own spot over the dish. A key, or a worksheet's riddles, are shared in
+  order among sheets that aren't too tall to read on A4. That each step or riddle fits on a sheet is
+  checked on every run, and that the pictures have the assumed positions and sizes is only tested.
+- The program exits with 1 if it can't print. If it can't save a picture, it prints no riddle or
+  answers, and exits with 1.
 
 **These are checked on every run,** before anything is saved. The riddle's scales have equal totals,
 with positive whole weights. Every scale is needed but a distraction, which is there only if it was
